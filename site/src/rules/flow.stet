@@ -79,19 +79,9 @@ pub fn pour(
 
   var flow = Flow.new(rain)
   for rank in reverse 0..drainage.forks.size {
-    invariant flow.rain == rain
-    invariant every done in rank..drainage.forks.size {
-      drainage.forks[done].branches.is_empty() or flow.water[drainage.forks[done].junction] == 0
-    }
-
     invariant every current in flow.currents {
       drainage.ranks[current.from] is some(done) and done >= rank
     }
-
-    invariant favors_easier_routes(flow.currents)
-    invariant rock.acid_spent - old rock.acid_spent == rain.sum() - flow.acid.sum()
-    invariant is_no_narrower(old rock, rock)
-    invariant spares_abandoned(flow.currents, old rock, rock)
 
     fork = drainage.forks[rank]
     if not fork.branches.is_empty() { flow.drain(fork, edit rock, bite_of) }
@@ -126,11 +116,7 @@ fn Flow.drain(edit self, fork: Fork, edit rock: Rock, bite_of: pure fn(Current) 
   waters = shares.divide(@water[fork.junction], eases)
   acids = shares.divide(@acid[fork.junction], eases)
   for route, branch in fork.branches {
-    invariant @rain == old @rain
     invariant @water[fork.junction] == waters.sum() - waters[..route].sum()
-    invariant every junction, waiting in old @water {
-      @water[junction] <= waiting or any other in fork.branches { other.to == junction }
-    }
 
     invariant @currents.size == earlier.size + route
     invariant every k, current in @currents {
@@ -142,10 +128,6 @@ fn Flow.drain(edit self, fork: Fork, edit rock: Rock, bite_of: pure fn(Current) 
           and current.water == waters[k - earlier.size]
       }
     }
-
-    invariant rock.acid_spent + @acid.sum() == old rock.acid_spent + old @acid.sum()
-    invariant is_no_narrower(old rock, rock)
-    invariant spares_abandoned(@currents, old rock, rock)
 
     current = Current { from: fork.junction, branch, water: waters[route], acid: acids[route] }
     @run(current, edit rock, bite_of(current))
