@@ -1,8 +1,10 @@
 // How a junction divides what reaches it among its ways out.
 import ./rock { Amount }
 
+pub const most_ease = 4_000_000
+
 // How readily water takes a route, compared with the others from the same junction.
-pub type Ease = Int where 1 <= it <= 4_000_000
+pub type Ease = Int where 1 <= it <= most_ease
 
 // Divides `amount` in proportion to `eases`. What rounding leaves over takes the easiest route.
 pub fn divide(amount: Amount, eases: [Ease]) -> List<Amount> {

@@ -62,16 +62,17 @@ fn bypass(gone: u32, around: [u32], edit neighbors: [Set<u32>]) {
 // outweigh its coefficients in all the others.
 pub data Equations { own: List<F64>, coefficients: List<F64>, totals: List<F64> }
 
-pub fn Solver.solve(self, equations: Equations) -> List<F64> {
-  var answers = equations.totals, scratch = List.filled(@rows.size, 0.0)
+pub fn Solver.solve(self, take equations: Equations) -> List<F64> {
+  Equations { own, coefficients, totals } = take equations
+  var answers = totals, scratch = List.filled(@rows.size, 0.0)
   var reduced = List<F64>(), starts = List.filled(@rows.size, u32(0))
 
   // Each equation is reduced until its own unknown has a coefficient of 1, and only later ones
   // remain. Their coefficients go in `reduced`.
   for k in @order {
     row = @rows[k]
-    scratch[k] = equations.own[k]
-    for term in row.terms { scratch[term.unknown] += equations.coefficients[term.term] }
+    scratch[k] = own[k]
+    for term in row.terms { scratch[term.unknown] += coefficients[term.term] }
     for done in row.earlier {
       (factor, start) = (replace(edit scratch[done], 0.0), starts[done])
       for at, other in @rows[done].later { scratch[other] -= factor * reduced[start + at] }

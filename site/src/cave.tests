@@ -1,0 +1,121 @@
+import random
+
+fn rainy_cave(seed: u16) -> Cave {
+  var cave = Cave.new(seed)
+  cave.open_sinkhole(cave.junction_under(25))
+  cave.open_sinkhole(cave.junction_under(90))
+  cave
+}
+
+fn run(edit cave: Cave, steps: Int) {
+  for _ in 0..steps { cave.step() }
+}
+
+// The height of the spring that carries most of the water, if one does and it's a real stream.
+fn main_spring(cave: Cave) -> F64? {
+  enough = max(cave.flow.rain.sum() / 2, full_stream)
+  F64(cave.network.junctions[try cave.flow.water.find_where(water => water > enough)].y)
+}
+
+// The joints along the beds whose tubes are wide enough to stand in.
+fn big_tubes(cave: Cave) -> List<Int> {
+  List
+    .filled_by(cave.network.joints.size, k => k)
+    .filter(
+      k => cave.network.joints[k].course == :along and cave.channels.joints[k].shape.radius > 1.0
+    )
+}
+
+fn height_of(cave: Cave, joint: Int) -> F64 {
+  F64(cave.network.junctions[cave.network.joints[joint].a].y)
+}
+
+test "rain spreads through a maze, until one route breaks through at the river's level" {
+  set_time_limit(2m)
+  var cave = rainy_cave(each(1, 2, 3))
+  run(edit cave, 30)
+  expect cave.flow.currents.count(current => current.water > 0) > 2000
+  expect main_spring(cave) is none
+
+  run(edit cave, 420)
+  expect main_spring(cave) is some(height) and (height - 80.0).abs() < 4.0
+  expect 30 < big_tubes(cave).size < 130
+  expect big_tubes(cave).all(joint => 66.0 < height_of(cave, joint) < 86.0)
+}
+
+test "lowering the river starts a new level, and leaves the old one as it was" {
+  set_time_limit(2m)
+  var cave = rainy_cave(each(1, 2))
+  run(edit cave, 450)
+  old_level = big_tubes(cave)
+  cave.lower_river(58.0)
+  run(edit cave, 350)
+  expect main_spring(cave) is some(height) and (height - 58.0).abs() < 4.0
+
+  before = cave.rock.passages
+  run(edit cave, 150)
+  expect old_level.count(joint => cave.rock.passages[joint] == before[joint]) * 2 > old_level.size
+  expect big_tubes(cave).count(joint => height_of(cave, joint) < 62.0) > 25
+  expect big_tubes(cave).count(joint => 63.0 < height_of(cave, joint) < 67.0) == 0
+}
+
+test "flooded routes become tubes, and drained ones become canyons" {
+  set_time_limit(2m)
+  var cave = rainy_cave(1)
+  run(edit cave, 450)
+  var high_tubes = 0, high_canyons = 0, low_tubes = 0, low_canyons = 0
+  for joint, passage in cave.rock.passages {
+    if height_of(cave, joint) > 86.0 {
+      high_tubes += passage.tube
+      high_canyons += passage.canyon
+    } else if height_of(cave, joint) < 78.0 {
+      low_tubes += passage.tube
+      low_canyons += passage.canyon
+    }
+  }
+
+  expect high_canyons > 2 * high_tubes
+  expect low_tubes > 100 * low_canyons
+}
+
+test "without a sinkhole, nothing dissolves" {
+  var cave = Cave.new(1)
+  run(edit cave, 20)
+  expect cave.rock.acid_spent == 0
+}
+
+test "the river can't rise, or cut into the basement" {
+  var cave = Cave.new(1)
+  cave.lower_river(60.0)
+  cave.lower_river(70.0)
+  expect cave.boundary.river == 60.0
+  cave.lower_river(-500.0)
+  expect cave.boundary.river == lowest_river
+}
+
+test "a sinkhole too many silts up the oldest" {
+  var cave = Cave.new(1)
+  sinkholes = List.filled_by(most_sinkholes + 1, k => cave.junction_under(F32(k) * 25))
+  for sinkhole in sinkholes { cave.open_sinkhole(sinkhole) }
+  expect cave.boundary.sinkholes == sinkholes[1..]
+}
+
+test "however it's played with, water only leaves by the springs" {
+  set_time_limit(2m)
+  seed = u16(each(5, 6, 7))
+  var cave = rainy_cave(seed), rng = random.new(seed)
+  for _ in 0..500 {
+    match rng.below(60) {
+      0 | 1 => cave.open_sinkhole(cave.junction_under(F32(rng.between(-50, 300))))
+      2 => cave.plug_sinkhole(rng.choice(cave.boundary.sinkholes) else 0)
+      3 => cave.lower_river(cave.boundary.river - rng.float() * 30.0)
+      else => {}
+    }
+
+    cave.step()
+    expect cave.table.heads.all(head => -20.0 < head < 130.0)
+    for junction, water in cave.flow.water {
+      expect water == 0 or cave.boundary.has_spring_at(junction, cave.network)
+    }
+  }
+}
