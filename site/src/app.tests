@@ -1,0 +1,65 @@
+import shading { Vec2 }
+import test_tabs { open_tab, wait }
+import ./looking { best_near, brightness, color_at, draw, open_world, wateriness }
+
+with test_tabs
+
+// The same world as the page's, which says where to look.
+fn twin_after(seconds: F64) -> World {
+  var twin = World.new(1)
+  twin.advance(seconds)
+  twin
+}
+
+fn middle_of(twin: World, joint: Size) -> Vec2 {
+  network = twin.cave.network
+  network.junctions[network.joints[joint].a].mix(network.junctions[network.joints[joint].b], 0.5)
+}
+
+// The joint that scores highest.
+fn joint_with_most(twin: World, score: fn(Size) -> F64) -> Size {
+  List.filled_by(twin.streams.size, k => k).max_by(k => score(k)) else panic("there are joints")
+}
+
+test "the first screen has sky, soil, limestone, shale, gravel and a river" {
+  set_time_limit(2m)
+  tab = open_world()
+  wait(1s)
+  draw(tab)
+  strata = twin_after(0.0).cave.network.strata
+
+  sky = color_at(tab, vec2(60, 135))
+  expect sky.b > sky.r + 10
+  expect brightness(color_at(tab, vec2(226, 124))) > 170
+  soil = color_at(tab, vec2(150, strata.ground_height(150) - 3))
+  expect soil.r > soil.g > soil.b and brightness(soil) < 60
+
+  for lens in strata.lenses {
+    x = (lens.from + lens.to) / 2
+    (bottom, top) =
+      (strata.plane_height(F32(lens.bed), x), strata.plane_height(F32(lens.bed + 1), x))
+    (shale, limestone) =
+      (color_at(tab, vec2(x, (bottom + top) / 2)), color_at(tab, vec2(x, bottom - 4.5)))
+    expect shale.r > shale.g + 10 and shale.g < limestone.g - 15
+  }
+
+  expect wateriness(color_at(tab, vec2(230, 78))) > 60
+  expect wateriness(color_at(tab, vec2(230, 72))) < 0
+}
+
+test "the crack that's winning the race glows, and those far from it don't" {
+  set_time_limit(2m)
+  tab = open_world()
+  wait(5s)
+  draw(tab)
+  twin = twin_after(5.0)
+  leader =
+    joint_with_most(twin, k => if middle_of(twin, k).y < 85 { twin.streams[k].water } else { 0.0 })
+  expect best_near(tab, middle_of(twin, leader), wateriness) > 30
+  expect best_near(tab, vec2(20, 15), wateriness) < 15
+}
+
+test "without a GPU, the page says so" {
+  tab = open_tab("/")
+  expect tab.is_visible("This page needs WebGPU.")
+}

@@ -1,0 +1,46 @@
+// Puts the picture together, one pass at a time.
+import browser
+import gpu
+import graphics { Frame, RenderPass }
+import shading { Rgb, Vec2, black, exp, transparent, vec2 }
+import ../camera { Camera }
+import ../world { World }
+import ./cracks { Crack }
+import ./landscape
+import ./stage { Stage }
+
+pub fn draw(world: World, camera: Camera, canvas: HTMLCanvasElement) {
+  var frame = Frame.new(canvas)
+  stage = Stage {
+    view: camera.view(),
+    pixel: camera.view().size.x / F32(frame.width),
+    time: F32(world.time),
+    strata: world.cave.network.strata,
+    river: F32(world.cave.boundary.river),
+  }
+
+  scene = frame.render_to_texture(frame.width, frame.height, transparent, (edit pass) => {
+    pass.camera = stage.view
+    draw_scene(edit pass, world, stage)
+  })
+
+  frame.render_to_screen(black, (edit pass) => pass.fill(pixel => {
+    develop(pixel.sample(scene, pixel.uv).rgb(), pixel.uv)
+  }))
+}
+
+fn draw_scene(edit pass: RenderPass, world: World, stage: Stage) {
+  pass.fill(pixel => landscape.color_at(pixel.position_2d(), stage))
+  pass.draw_quads(
+    gpu.Buffer.of(cracks.of(world)),
+    :premultiplied,
+    crack => crack.quad(stage),
+    (pixel, crack) => crack.color_at(pixel.position_2d(), stage),
+  )
+}
+
+// Darkens the corners, and lets bright colors fade gently to white.
+fn develop(light: Rgb, uv: Vec2) -> Rgb {
+  exposure = 1.35 - (uv - vec2(0.5, 0.45)).length_squared() * 0.9
+  (light * exposure).map(amount => 1 - exp(-amount))
+}

@@ -1,0 +1,39 @@
+// What every shader needs to know about the frame, and a few formulas that they share.
+import shading { Camera2d, Rgb, Vec2, noise, rgb, saturate, smoothstep, vec2 }
+import ../land/strata { Strata }
+
+// `pixel` is the width of one pixel in meters.
+pub data Stage { view: Camera2d, pixel: F32, time: F32, strata: Strata, river: F32 }
+
+// How much of a pixel a shape covers, given how far inside its edge the pixel's center is.
+pub fn Stage.cover(self, inside: F32) -> F32 { saturate(inside / @pixel + 0.5) }
+
+// Fades out a pattern whose bumps are too small to see, which would otherwise shimmer.
+pub fn Stage.detail(self, size: F32) -> F32 { smoothstep(size, size * 0.3, @pixel) }
+
+// The simulation's joints are straight. Everything in the rock is drawn through this same slight
+// distortion, so it all looks ragged and still lines up.
+pub fn wobble(at: Vec2) -> Vec2 {
+  vec2(noise(at * 0.6) - 0.5, (noise(at * 0.55 + 40) - 0.5) * 0.7) * 0.9
+}
+
+// Noise at three scales, from 0 to 1.
+pub fn mottle(at: Vec2) -> F32 {
+  noise(at) * 0.55 + noise(at * 2.3 + 17) * 0.3 + noise(at * 5.1 + 31) * 0.15
+}
+
+// How far along a line its nearest point to `at` is, from 0 to 1.
+pub fn progress_along(at: Vec2, from: Vec2, to: Vec2) -> F32 {
+  saturate((at - from).dot(to - from) / (to - from).length_squared())
+}
+
+pub fn distance_to_line(at: Vec2, from: Vec2, to: Vec2) -> F32 {
+  (at - from.mix(to, progress_along(at, from, to))).length()
+}
+
+// Water is drawn green while it's acid, and turns blue as the acid is spent.
+pub fn water_color(acidity: F32) -> Rgb {
+  rgb(0.03, 0.3, 1)
+    .mix(rgb(0.03, 0.85, 0.75), smoothstep(0.1, 0.7, acidity))
+    .mix(rgb(0.45, 1, 0.3), smoothstep(0.65, 1.05, acidity))
+}

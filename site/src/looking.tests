@@ -1,0 +1,43 @@
+// Helpers for the tests that look at the picture. The window shows the whole slice, at two pixels
+// to the meter, so where a place should be drawn is worked out here and not by the page's camera.
+import shading { Vec2, vec2 }
+import test_tabs { BrowserTab, TestColor, css, open_blank_tab, wait }
+
+// The GPU is drawn in software, so frames are few and only those that are looked at are drawn.
+pub fn open_world() -> BrowserTab {
+  tab = open_blank_tab()
+  tab.add_gpu()
+  tab.resize(544, 320)
+  tab.set_frame_rate(4)
+  tab.set_gpu_drawing(false)
+  tab.visit("/")
+  tab
+}
+
+pub fn draw(tab: BrowserTab) {
+  tab.set_gpu_drawing(true)
+  wait(250ms)
+  tab.set_gpu_drawing(false)
+}
+
+pub fn pixel_of(place: Vec2) -> (F64, F64) { (F64(place.x + 8) * 2.0, F64(146 - place.y) * 2.0) }
+
+pub fn color_at(tab: BrowserTab, place: Vec2) -> TestColor {
+  (x, y) = pixel_of(place)
+  tab.color_at(css("canvas"), x, y)
+}
+
+// The pixel within half a meter of a place that scores highest, for things that are thin or ragged.
+pub fn best_near(tab: BrowserTab, place: Vec2, score: fn(TestColor) -> Int) -> Int {
+  var best = Int.min_value()
+  for k in 0..9 {
+    best = max(best, score(color_at(tab, place + vec2(F32(k % 3 - 1), F32(k / 3 - 1)) * 0.5)))
+  }
+
+  best
+}
+
+pub fn brightness(color: TestColor) -> Int { (color.r + color.g + color.b) / 3 }
+
+// Rock and soil are gray or warm, so only water has much more green or blue than red.
+pub fn wateriness(color: TestColor) -> Int { max(color.g, color.b) - color.r }
