@@ -42,13 +42,7 @@ pub fn Cave.step(edit self) {
     @rain(),
     drainage,
     edit @rock,
-    current => chemistry.bite(
-      current,
-      @network,
-      @channels.joints[current.branch.joint],
-      @table.heads,
-      @boundary.river,
-    ),
+    current => chemistry.bite(current, @network, @channels, @table.heads, @boundary.river),
   )
   @channels = Channels.new(@network, @rock)
 }

@@ -78,6 +78,27 @@ test "flooded routes become tubes, and drained ones become canyons" {
   expect low_tubes > 100 * low_canyons
 }
 
+fn water_by_joint(cave: Cave) -> List<Int> {
+  var water = List.filled(cave.network.joints.size, 0)
+  for current in cave.flow.currents { water[current.branch.joint] = current.water }
+  water
+}
+
+test "after a capture the water settles down, and doesn't slosh from route to route" {
+  set_time_limit(2m)
+  var cave = rainy_cave(each(1, 4))
+  run(edit cave, 500)
+  cave.lower_river(59.0)
+  run(edit cave, 350)
+  for _ in 0..50 {
+    before = water_by_joint(cave)
+    cave.step()
+    var moved = 0
+    for joint, water in water_by_joint(cave) { moved += (water - before[joint]).abs() }
+    expect moved < before.sum() / 20
+  }
+}
+
 test "without a sinkhole, nothing dissolves" {
   var cave = Cave.new(1)
   run(edit cave, 20)

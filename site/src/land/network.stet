@@ -76,7 +76,7 @@ fn vary(opening: F64, spread: F64, edit rng: Rng) -> F64 {
 }
 
 fn Network.part_beds(edit self, plane: Int, edit rng: Rng) {
-  typical = vary(0.04, 0.1, edit rng)
+  typical = vary(0.04, 0.14, edit rng)
   for column in 1..column_count {
     (a, b) = (junction_at(column - 1, plane), junction_at(column, plane))
     (from, to) = (@junctions[a].x, @junctions[b].x)
@@ -109,7 +109,7 @@ fn Network.floor_depth(self, plane: Int, from: F32, to: F32) -> F64 {
 }
 
 // A crack tends to carry on through the next bed, which is what later makes shafts. The top bed is
-// cracked everywhere, so a sinkhole can open anywhere, and every bed has at least one crack.
+// weathered open everywhere, so a sinkhole can open anywhere, and every bed has at least one crack.
 fn Network.crack_beds(edit self, edit rng: Rng) {
   var was_cracked = List.filled(column_count, false)
   for bed in reverse 0..bed_count {
@@ -126,13 +126,20 @@ fn Network.crack_beds(edit self, edit rng: Rng) {
 
 fn Network.crack(edit self, column: Int, bed: Int, edit rng: Rng) {
   (a, b) = (junction_at(column, bed + 1), junction_at(column, bed))
+  is_topmost = bed == bed_count - 1
   is_in_shale = @strata.has_shale(bed, @junctions[a].x, @junctions[b].x)
   @add(Joint {
     a,
     b,
     course: :across,
     length: @distance(a, b),
-    opening: if is_in_shale { 0.012 } else { vary(0.047, 0.3, edit rng) },
+    opening: if is_in_shale {
+      0.012
+    } else if is_topmost {
+      0.09
+    } else {
+      vary(0.04, 0.3, edit rng)
+    },
     shale: if is_in_shale { :inside } else { :clear },
   })
 }

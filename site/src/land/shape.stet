@@ -7,7 +7,7 @@ pub const units_per_cubic_meter = 8_000_000.0
 
 const widest_tube = 4.4
 const canyon_width = 0.8
-const deepest_canyon = 4.5
+const deepest_canyon = 3.2
 const widest_shaft = 2.2
 
 // A round tube, with a slot cut into its floor. In a joint that runs across the beds, the slot is

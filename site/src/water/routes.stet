@@ -53,7 +53,7 @@ fn ways_out(
   for joint in network.joints_at[junction] {
     to = network.joints[joint].other_end(junction)
     if not downstream.has(to) { continue }
-    flow = channels.joints[joint].flow(heads[junction], heads[to])
+    flow = channels.flow(joint, junction, to, heads)
     ways.push(Way { joint, to, flow })
     most = max(most, flow)
   }

@@ -50,10 +50,10 @@ pub fn WaterTable.settle(edit self, network: Network, channels: Channels, bounda
   @add_joints(edit equations, network, channels)
   @add_boundary(edit equations, network, channels, boundary)
 
-  // A full step can overshoot where a joint is just filling or draining.
+  // A full step can overshoot where a junction is just filling or draining.
   for junction, change in @solver.solve(equations) {
     depth = @heads[junction] - channels.floors[junction]
-    @heads[junction] += change.clamp(min(-depth / 2.0, 0.0), 3.0)
+    @heads[junction] += change.clamp(-depth * 0.9, 3.0)
   }
 }
 
@@ -62,11 +62,11 @@ fn WaterTable.add_joints(self, edit equations: Equations, network: Network, chan
     channel = channels.joints[k]
     is_forward = @heads[joint.a] >= @heads[joint.b]
     (upper, lower) = if is_forward { (joint.a, joint.b) } else { (joint.b, joint.a) }
-    fall = @heads[upper] - @heads[lower]
+    (fall, depth) = (@heads[upper] - @heads[lower], @heads[upper] - channels.floors[upper])
 
     // These say how much more would flow if the upper head rose, or if the lower one fell.
-    by_lower = channel.conductance * channel.fullness(@heads[upper])
-    by_upper = by_lower + channel.conductance * channel.filling_rate(@heads[upper]) * fall
+    by_lower = channel.conductance * channel.fullness(depth)
+    by_upper = by_lower + channel.conductance * channel.filling_rate(depth) * fall
     equations.own[upper] += by_upper
     equations.own[lower] += by_lower
     equations.coefficients[2 * k] = -(if is_forward { by_lower } else { by_upper })

@@ -30,7 +30,7 @@ test "hairlines can't swallow a stream, and what they do take comes out at the c
   var outflow = 0.0
   for k, joint in network.joints {
     if boundary.has_spring_at(joint.b, network) {
-      outflow += channels.joints[k].flow(table.heads[joint.a], table.heads[joint.b])
+      outflow += channels.flow(k, joint.a, joint.b, table.heads)
     }
   }
 
