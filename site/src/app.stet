@@ -30,7 +30,7 @@ task find_gpu {
 task play {
   run while @screen is some(canvas)
 
-  var world = World.new(1)
+  var world = World.new(3)
   var last_frame = await Window.next_frame()
   loop {
     now = await Window.next_frame()

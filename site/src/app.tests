@@ -1,12 +1,13 @@
 import shading { Vec2 }
 import test_tabs { open_tab, wait }
+import ./draw/waterfalls
 import ./looking { best_near, brightness, color_at, draw, open_world, wateriness }
 
 with test_tabs
 
 // The same world as the page's, which says where to look.
 fn twin_after(seconds: F64) -> World {
-  var twin = World.new(1)
+  var twin = World.new(3)
   twin.advance(seconds)
   twin
 }
@@ -57,6 +58,41 @@ test "the crack that's winning the race glows, and those far from it don't" {
     joint_with_most(twin, k => if middle_of(twin, k).y < 85 { twin.streams[k].water } else { 0.0 })
   expect best_near(tab, middle_of(twin, leader), wateriness) > 30
   expect best_near(tab, vec2(20, 15), wateriness) < 15
+}
+
+test "a flooded tube is full of water, and a canyon is dark with a stream on its floor" {
+  set_time_limit(3m)
+  tab = open_world()
+  wait(35s)
+  draw(tab)
+  twin = twin_after(35.0)
+  shapes = twin.cave.channels.joints.map(channel => channel.shape)
+  is_along = twin.cave.network.joints.map(joint => joint.course == :along)
+
+  tube = joint_with_most(twin, k => if is_along[k] and middle_of(twin, k).y < 77 {
+    shapes[k].radius
+  } else {
+    0.0
+  })
+
+  expect wateriness(color_at(tab, middle_of(twin, tube))) > 60
+  expect wateriness(color_at(tab, middle_of(twin, tube) - vec2(0, 1))) > 60
+  expect wateriness(color_at(tab, middle_of(twin, tube) - vec2(0, 9))) < 25
+
+  canyon = joint_with_most(twin, k => if is_along[k] {
+    shapes[k].slot_depth * twin.streams[k].water
+  } else {
+    0.0
+  })
+
+  floor = middle_of(twin, canyon) + vec2(0, F32(shapes[canyon].floor()))
+  expect brightness(color_at(tab, middle_of(twin, canyon) - vec2(0, 1))) < 55
+  expect best_near(tab, floor + vec2(0, 0.3), wateriness) > 50
+
+  falls = waterfalls.of(twin)
+  tallest =
+    falls.max_by(fall => (fall.top.y - fall.foot.y) * fall.stream) else panic("no waterfall")
+  expect best_near(tab, tallest.top.mix(tallest.foot, 0.5), wateriness) > 40
 }
 
 test "without a GPU, the page says so" {

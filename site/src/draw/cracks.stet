@@ -1,6 +1,8 @@
 // The joints while they're still too narrow to see into. Each glows by how much water it carries.
+import graphics { Texture }
 import shading { Quad, Rgba, Vec2, ln, saturate, smoothstep }
 import ../world { World }
+import ./hollows { Hollow }
 import ./stage { Stage, distance_to_line, water_color, wobble }
 
 // `stream` is the crack's flow, as a fraction of one sinkhole's rain.
@@ -20,9 +22,10 @@ pub fn of(world: World) -> List<Crack> {
 pub fn Crack.quad(self, stage: Stage) -> Quad { Quad.stroke(@from, @to, 0.8 + stage.pixel) }
 
 // The color is premultiplied, so a crack can both darken the rock and add its own light.
-pub fn Crack.color_at(self, at: Vec2, stage: Stage) -> Rgba {
+pub fn Crack.color_at(self, at: Vec2, hollows: Texture, stage: Stage) -> Rgba {
   distance = distance_to_line(at + wobble(at), @from, @to)
-  line = saturate(1 - distance / max(stage.pixel, @width * 0.8)) * smoothstep(0.6, 0.3, @width)
+  line = saturate(1 - distance / max(stage.pixel, @width * 0.8)) * smoothstep(0.7, 0.4, @width)
+    * smoothstep(0.35, 0.15, Hollow.at(at, hollows, stage).recess)
 
   // Flows differ by a factor of a million, so brightness follows their logarithm.
   wetness = saturate(1 + ln(@stream + 1e-9) / 12)

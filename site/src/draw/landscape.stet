@@ -1,12 +1,16 @@
 // Everything that fills an area of the picture: the sky, the valley, the soil and the rock.
-import shading { Rgb, Vec2, direction, exp, floor, mix, noise, rgb, sin, smoothstep, vec2 }
+import graphics { Texture }
+import shading {
+  Rgb, Vec2, direction, exp, floor, mix, noise, rgb, saturate, sin, smoothstep, vec2,
+}
 import ../land/strata { bed_count }
 import ../water/table { river_depth }
 import ./bedrock { Spot }
+import ./hollows { Hollow }
 import ./sky
 import ./stage { Stage, mottle }
 
-pub fn color_at(at: Vec2, stage: Stage) -> Rgb {
+pub fn color_at(at: Vec2, hollows: Texture, stage: Stage) -> Rgb {
   spot = Spot.new(at, stage)
   below_soil = stage.strata.flat_plane(bed_count) - spot.flat.y
   in_slice = min(spot.behind_cliff(at), below_soil)
@@ -15,10 +19,20 @@ pub fn color_at(at: Vec2, stage: Stage) -> Rgb {
   var color = rgb(0, 0, 0)
   if rock < 1 { color = outside(at, spot, stage) }
   if rock > 0 {
-    color = color.mix(spot.color(stage) * daylight(at, in_slice, stage), rock)
+    color = color.mix(cut_face(at, spot, in_slice, hollows, stage), rock)
   }
 
   color
+}
+
+// A tunnel's ragged edge can stray over shale, so the shale is drawn in front of it.
+fn cut_face(at: Vec2, spot: Spot, from_edge: F32, hollows: Texture, stage: Stage) -> Rgb {
+  (rock, hollow) = (spot.color(stage), Hollow.at(at, hollows, stage))
+  opening = stage.cover(min(hollow.inside, min(-spot.inside_shale(stage), spot.flat.y)))
+  rim = smoothstep(-0.7, 0, hollow.inside).powi(2) * saturate(hollow.inside + 0.7)
+  face = rock * daylight(at, from_edge, stage) * (1 + rim * 0.9)
+  if opening == 0 { return face }
+  face.mix(hollow.color(at, rock, hollows, stage), opening)
 }
 
 // The light dies away with depth, and catches the rock's edges.

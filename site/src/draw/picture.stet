@@ -1,13 +1,15 @@
 // Puts the picture together, one pass at a time.
 import browser
 import gpu
-import graphics { Frame, RenderPass }
+import graphics { Frame, RenderPass, Texture }
 import shading { Rgb, Vec2, black, exp, transparent, vec2 }
 import ../camera { Camera }
 import ../world { World }
 import ./cracks { Crack }
 import ./landscape
 import ./stage { Stage }
+import ./tunnels
+import ./waterfalls
 
 pub fn draw(world: World, camera: Camera, canvas: HTMLCanvasElement) {
   var frame = Frame.new(canvas)
@@ -19,9 +21,19 @@ pub fn draw(world: World, camera: Camera, canvas: HTMLCanvasElement) {
     river: F32(world.cave.boundary.river),
   }
 
+  hollows = frame.render_to_texture(frame.width, frame.height, transparent, (edit pass) => {
+    pass.camera = stage.view
+    pass.draw_quads(
+      gpu.Buffer.of(tunnels.of(world)),
+      :max,
+      tunnel => tunnel.quad(),
+      (pixel, tunnel) => tunnel.map_at(pixel.position_2d()),
+    )
+  })
+
   scene = frame.render_to_texture(frame.width, frame.height, transparent, (edit pass) => {
     pass.camera = stage.view
-    draw_scene(edit pass, world, stage)
+    draw_scene(edit pass, world, hollows, stage)
   })
 
   frame.render_to_screen(black, (edit pass) => pass.fill(pixel => {
@@ -29,13 +41,19 @@ pub fn draw(world: World, camera: Camera, canvas: HTMLCanvasElement) {
   }))
 }
 
-fn draw_scene(edit pass: RenderPass, world: World, stage: Stage) {
-  pass.fill(pixel => landscape.color_at(pixel.position_2d(), stage))
+fn draw_scene(edit pass: RenderPass, world: World, hollows: Texture, stage: Stage) {
+  pass.fill(pixel => landscape.color_at(pixel.position_2d(), hollows, stage))
   pass.draw_quads(
     gpu.Buffer.of(cracks.of(world)),
     :premultiplied,
     crack => crack.quad(stage),
-    (pixel, crack) => crack.color_at(pixel.position_2d(), stage),
+    (pixel, crack) => crack.color_at(pixel.position_2d(), hollows, stage),
+  )
+  pass.draw_quads(
+    gpu.Buffer.of(waterfalls.of(world)),
+    :alpha,
+    waterfall => waterfall.quad(),
+    (pixel, waterfall) => waterfall.color_at(pixel.position_2d(), stage),
   )
 }
 

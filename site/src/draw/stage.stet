@@ -33,7 +33,7 @@ pub fn distance_to_line(at: Vec2, from: Vec2, to: Vec2) -> F32 {
 
 // Water is drawn green while it's acid, and turns blue as the acid is spent.
 pub fn water_color(acidity: F32) -> Rgb {
-  rgb(0.03, 0.3, 1)
-    .mix(rgb(0.03, 0.85, 0.75), smoothstep(0.1, 0.7, acidity))
-    .mix(rgb(0.45, 1, 0.3), smoothstep(0.65, 1.05, acidity))
+  rgb(0.03, 0.22, 1)
+    .mix(rgb(0.01, 0.6, 0.85), smoothstep(0.1, 0.6, acidity))
+    .mix(rgb(0.06, 1, 0.5), smoothstep(0.55, 1.05, acidity))
 }
