@@ -3,8 +3,8 @@ import browser
 import gpu
 import graphics
 import shading { vec2 }
-import ./camera { Camera }
 import ./draw/picture
+import ./session
 import ./world { World }
 
 // A hidden tab gets no frames, so the world never makes up for a longer gap than this.
@@ -39,8 +39,8 @@ task play {
 
     graphics.resize_to_display(canvas, most_pixels: 2_400_000)
     window = vec2(F32(max(canvas.client_width, 1)), F32(max(canvas.client_height, 1)))
-    world.advance(seconds)
-    picture.draw(world, Camera { window }, canvas)
+    session.run_frame(edit world, window, seconds)
+    picture.draw(world, session.camera, canvas)
   }
 }
 
@@ -50,6 +50,10 @@ view Page() {
       role="img"
       aria-label="A slice through layered limestone beside a river, where rain is dissolving a cave."
       on.mount={@screen = element}
+      on.pointerdown={session.press(event)}
+      on.pointermove={session.move(event)}
+      on.pointerup={session.lift(event)}
+      on.pointercancel={session.cancel(event)}
     ></canvas>
     if @has_gpu == false { <p role="alert">"This page needs WebGPU."</p> }
   </main>

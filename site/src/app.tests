@@ -1,7 +1,7 @@
 import shading { Vec2 }
 import test_tabs { open_tab, wait }
 import ./draw/waterfalls
-import ./looking { best_near, brightness, color_at, draw, open_world, wateriness }
+import ./looking { best_near, brightness, click_at, color_at, draw, open_world, wateriness }
 
 with test_tabs
 
@@ -93,6 +93,24 @@ test "a flooded tube is full of water, and a canyon is dark with a stream on its
   tallest =
     falls.max_by(fall => (fall.top.y - fall.foot.y) * fall.stream) else panic("no waterfall")
   expect best_near(tab, tallest.top.mix(tallest.foot, 0.5), wateriness) > 40
+}
+
+test "a click on the ground opens a sinkhole that fills with rain, and another plugs it" {
+  set_time_limit(2m)
+  tab = open_world()
+  wait(1s)
+  cave = twin_after(0.0).cave
+  in_soil = cave.network.junctions[cave.junction_under(150)] + vec2(0, 3)
+
+  click_at(tab, in_soil)
+  wait(2s)
+  draw(tab)
+  expect wateriness(color_at(tab, in_soil)) > 40
+
+  click_at(tab, in_soil)
+  wait(2s)
+  draw(tab)
+  expect wateriness(color_at(tab, in_soil)) < 0
 }
 
 test "without a GPU, the page says so" {

@@ -22,6 +22,17 @@ pub fn draw(tab: BrowserTab) {
 
 pub fn pixel_of(place: Vec2) -> (F64, F64) { (F64(place.x + 8) * 2.0, F64(146 - place.y) * 2.0) }
 
+pub fn point_at(tab: BrowserTab, place: Vec2) {
+  (x, y) = pixel_of(place)
+  tab.point_at(css("canvas"), x, y)
+}
+
+pub fn click_at(tab: BrowserTab, place: Vec2) {
+  point_at(tab, place)
+  tab.pointer_down()
+  tab.pointer_up()
+}
+
 pub fn color_at(tab: BrowserTab, place: Vec2) -> TestColor {
   (x, y) = pixel_of(place)
   tab.color_at(css("canvas"), x, y)

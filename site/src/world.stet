@@ -1,13 +1,20 @@
 // The cave, and all that goes on in and around it. None of it is on the GPU.
+import shading { Vec2 }
 import ./cave { Cave }
+import ./funnels { Funnel }
+import ./land/strata { Strata, cliff_x }
 import ./streams { Stream }
 
 const steps_per_second = 12.0
+
+// What a person can do to the world.
+pub type Request = tap(Vec2)
 
 // `time` is in seconds of watching, and `steps_due` is how far the cave has fallen behind it.
 pub type World {
   pub readonly cave: Cave,
   pub readonly streams: List<Stream>,
+  pub readonly funnels: List<Funnel> = [],
   pub readonly time: F64 = 0.0,
   steps_due: F64 = 0.0,
 }
@@ -21,10 +28,31 @@ pub fn World.new(seed: u16) -> World {
 
 pub fn World.advance(edit self, seconds: F64) {
   @time += seconds
+  funnels.follow(edit @funnels, @cave, F32(seconds))
   @steps_due += seconds * steps_per_second
   while @steps_due >= 1.0 {
     @steps_due -= 1.0
     @cave.step()
     streams.follow(edit @streams, @cave.flow)
   }
+}
+
+pub fn World.obey(edit self, request: Request) {
+  match request {
+    :tap(place) => if is_on_plateau(place, @cave.network.strata) { @toggle_sinkhole(place.x) }
+  }
+}
+
+// The soil, and the air just above it.
+pub fn is_on_plateau(place: Vec2, strata: Strata) -> Bool {
+  -8 < place.x < cliff_x(place.y) and -9 < place.y - strata.ground_height(place.x) < 14
+}
+
+fn World.toggle_sinkhole(edit self, x: F32) {
+  junction = @cave.junction_under(x)
+  junctions = @cave.network.junctions
+  near = @cave.boundary.sinkholes.first_where(
+    other => (junctions[other].x - junctions[junction].x).abs() < funnels.radius
+  )
+  if near is some(existing) { @cave.plug_sinkhole(existing) } else { @cave.open_sinkhole(junction) }
 }

@@ -6,6 +6,7 @@ import shading { Rgb, Vec2, black, exp, transparent, vec2 }
 import ../camera { Camera }
 import ../world { World }
 import ./cracks { Crack }
+import ./ground
 import ./landscape
 import ./stage { Stage }
 import ./tunnels
@@ -19,6 +20,7 @@ pub fn draw(world: World, camera: Camera, canvas: HTMLCanvasElement) {
     time: F32(world.time),
     strata: world.cave.network.strata,
     river: F32(world.cave.boundary.river),
+    sinkholes: ground.sinkholes_of(world),
   }
 
   hollows = frame.render_to_texture(frame.width, frame.height, transparent, (edit pass) => {

@@ -1,0 +1,44 @@
+// The river, and the gravel that fills its valley.
+import shading { Rgb, Vec2, direction, exp, floor, mix, noise, rgb, sin, smoothstep, vec2 }
+import ../water/table { river_depth }
+import ./ground { turf }
+import ./stage { Stage }
+
+pub fn paint(behind: Rgb, at: Vec2, stage: Stage) -> Rgb {
+  in_gravel = valley_floor(at.x, stage) - at.y
+  behind.mix(river(at, stage), stage.cover(river_surface(at.x, stage) - at.y) * 0.92)
+    .mix(gravel(at, in_gravel, stage), stage.cover(in_gravel))
+}
+
+// The valley is filled with gravel, which the river washes away as it cuts down.
+pub fn valley_floor(x: F32, stage: Stage) -> F32 {
+  far_bank = min(84 + smoothstep(258, 300, x) * 4, 84 - (258 - x) * 4)
+  max(stage.river - F32(river_depth), far_bank) + (noise(vec2(x * 0.5, 2)) - 0.5) * 0.8
+}
+
+fn gravel(at: Vec2, depth: F32, stage: Stage) -> Rgb {
+  layers = noise(vec2(at.x * 0.04, at.y * 0.45 + noise(at * 0.1)))
+  stones = pebbles(at, stage) * smoothstep(0.25, 0.7, layers)
+  earth = rgb(0.04, 0.03, 0.023) * (0.65 + layers * 0.6 + stones)
+  is_grassy = smoothstep(1.1, 0.4, depth) * smoothstep(0, 1, at.y - stage.river)
+  earth.mix(turf(at), is_grassy) * mix(0.5, 1.1, smoothstep(0, 90, at.y))
+}
+
+// There's one pebble in each cell of a slanted grid, and it's lit from above.
+fn pebbles(at: Vec2, stage: Stage) -> F32 {
+  grid = vec2(at.x * 0.55 + at.y * 0.3, at.y * 0.75 + at.x * 0.07)
+  cell = grid.map(floor)
+  (size, shift) = (noise(cell), noise(cell + 50))
+  offset = grid - cell - 0.5 - direction(shift * 20) * (0.3 * (1 - size))
+  stage.cover((0.12 + size * 0.3 - offset.length()) * 1.5) * (0.3 + shift * 0.7 + offset.y)
+}
+
+fn river_surface(x: F32, stage: Stage) -> F32 {
+  stage.river + sin(x * 0.9 - stage.time * 2) * 0.1 + sin(x * 2.1 + stage.time * 2.7) * 0.05
+}
+
+fn river(at: Vec2, stage: Stage) -> Rgb {
+  depth = max(river_surface(at.x, stage) - at.y, 0)
+  ripples = noise(vec2(at.x * 0.25 - stage.time * 0.5, at.y * 2.2)).powi(3)
+  rgb(0.02, 0.2, 0.36) * (exp(depth / -4) + ripples * 0.6) + rgb(0.7, 0.75, 0.7) * exp(depth / -0.2)
+}
