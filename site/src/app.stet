@@ -4,6 +4,8 @@ import gpu
 import graphics
 import shading { vec2 }
 import ./draw/picture
+import ./page/heading { Heading, Totals }
+import ./page/labels { Labels }
 import ./session
 import ./world { World }
 
@@ -45,16 +47,20 @@ task play {
 }
 
 view Page() {
-  <main>
+  <main class="dark">
     <canvas
       role="img"
       aria-label="A slice through layered limestone beside a river, where rain is dissolving a cave."
+      class={session.region.name}
       on.mount={@screen = element}
       on.pointerdown={session.press(event)}
       on.pointermove={session.move(event)}
       on.pointerup={session.lift(event)}
       on.pointercancel={session.cancel(event)}
     ></canvas>
+    <Labels/>
+    <Heading/>
+    <footer><Totals/></footer>
     if @has_gpu == false { <p role="alert">"This page needs WebGPU."</p> }
   </main>
 }

@@ -1,7 +1,9 @@
 import shading { Vec2 }
-import test_tabs { open_tab, wait }
+import test_tabs { css, open_tab, role, wait }
 import ./draw/waterfalls
-import ./looking { best_near, brightness, click_at, color_at, draw, open_world, wateriness }
+import ./looking {
+  best_near, brightness, click_at, color_at, drag, draw, greenness, open_world, wateriness,
+}
 
 with test_tabs
 
@@ -111,6 +113,47 @@ test "a click on the ground opens a sinkhole that fills with rain, and another p
   wait(2s)
   draw(tab)
   expect wateriness(color_at(tab, in_soil)) < 0
+}
+
+test "dragging the river down drains the tube, and leaves a terrace and a waterfall" {
+  set_time_limit(3m)
+  tab = open_world()
+  wait(40s)
+  expect tab.texts(css(".level")).is_empty()
+  drag(tab, vec2(230, 70), vec2(230, 45))
+  wait(3s)
+  draw(tab)
+
+  expect wateriness(color_at(tab, vec2(225, 53))) > 60
+  expect wateriness(color_at(tab, vec2(225, 78))) < 10
+  expect best_near(tab, vec2(254, 75.7), greenness) > 15
+  expect best_near(tab, vec2(243, 75.7), greenness) < 0
+  expect tab.texts(css(".level")) == ["Level 1"]
+  expect tab.has_text(role(:status), "The spring has been left hanging.")
+
+  var twin = twin_after(40.0)
+  twin.obey(:drag_river(55.0))
+  for _ in 0..12 { twin.advance(0.25) }
+  spring = waterfalls.of(twin).max_by(fall => fall.foot.x + fall.stream) else panic("no waterfall")
+  expect spring.foot.y == 55 and best_near(tab, spring.foot + vec2(-0.3, 2), wateriness) > 30
+  tube = joint_with_most(twin, k => twin.cave.channels.joints[k].shape.radius)
+  roof = color_at(tab, middle_of(twin, tube) + vec2(0, 1))
+  expect brightness(roof) < 45 and wateriness(roof) < 20
+}
+
+test "the totals count the years, the passage, the rock and the acid" {
+  set_time_limit(2m)
+  tab = open_world()
+  wait(30s)
+  [years, passage, rock, acid, _] = tab.texts(css(".totals dd")) else panic("there are five")
+  expect years is "17,500" | "18,000"
+  expect 200 < figure(passage) < 600
+  expect acid == "{rock} worth"
+  expect (figure(rock) - twin_after(30.0).cave.rock.acid_spent / 8_000_000).abs() < 60
+}
+
+fn figure(text: Str) -> Int {
+  text.cut(' ').0.replace(",", "").to_int() else panic("not a number")
 }
 
 test "without a GPU, the page says so" {

@@ -33,6 +33,13 @@ pub fn click_at(tab: BrowserTab, place: Vec2) {
   tab.pointer_up()
 }
 
+pub fn drag(tab: BrowserTab, from: Vec2, to: Vec2) {
+  point_at(tab, from)
+  tab.pointer_down()
+  point_at(tab, to)
+  tab.pointer_up()
+}
+
 pub fn color_at(tab: BrowserTab, place: Vec2) -> TestColor {
   (x, y) = pixel_of(place)
   tab.color_at(css("canvas"), x, y)
@@ -52,3 +59,5 @@ pub fn brightness(color: TestColor) -> Int { (color.r + color.g + color.b) / 3 }
 
 // Rock and soil are gray or warm, so only water has much more green or blue than red.
 pub fn wateriness(color: TestColor) -> Int { max(color.g, color.b) - color.r }
+
+pub fn greenness(color: TestColor) -> Int { color.g - max(color.r, color.b) }

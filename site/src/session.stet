@@ -1,33 +1,66 @@
 // What the person is doing. Their requests wait here until the world's next frame.
-import extra/gestures
 import shading { Vec2, vec2 }
+import extra/gestures
 import ./camera { Camera }
-import ./world { Request, World }
+import ./report { Report }
+import ./world { Request, World, is_in_valley, is_on_plateau }
+
+// What the pointer is over.
+pub type Region = rock | plateau | valley
 
 pub var camera = Camera {}
+pub var report = Report {}
+pub var region = Region.rock
 
 var requests: List<Request> = []
 var pointers = gestures.Pointers.new()
 
+// Where the pointer is in the window, if it's there at all.
+var pointer: Vec2? = none
+
+// While the river is being dragged, this is how far above the pointer it was when it was grabbed.
+var river_grip: F64? = none
+
 pub fn ask(request: Request) { @requests.push(request) }
 
-fn place_of(event: PointerEvent) -> Vec2 { @camera.place_at(vec2(F32(event.x), F32(event.y))) }
+fn pixel_of(event: PointerEvent) -> Vec2 { vec2(F32(event.x), F32(event.y)) }
+
+fn place_of(event: PointerEvent) -> Vec2 { @camera.place_at(pixel_of(event)) }
 
 pub fn press(event: PointerEvent) {
-  if event.button == 0 { @pointers.press(event) }
+  if event.button != 0 { return }
+  @pointers.press(event)
+  @pointer = pixel_of(event)
+  grabs_river = @pointers.count() == 1 and is_in_valley(place_of(event))
+  @river_grip = if grabs_river { @report.river - F64(place_of(event).y) } else { none }
 }
 
-pub fn move(event: PointerEvent) { _ = @pointers.move(event) }
+pub fn move(event: PointerEvent) {
+  @pointer = pixel_of(event)
+  _ = @pointers.move(event) else return
+  if @river_grip is some(grip) { ask(:drag_river(F64(place_of(event).y) + grip)) }
+}
 
 pub fn lift(event: PointerEvent) {
+  @river_grip = none
   if @pointers.lift(event) { ask(:tap(place_of(event))) }
 }
 
-pub fn cancel(event: PointerEvent) { @pointers.cancel(event) }
+pub fn cancel(event: PointerEvent) {
+  @river_grip = none
+  @pointers.cancel(event)
+}
 
 // Moves the world on by one frame, in a window of this size.
 pub fn run_frame(edit world: World, window: Vec2, seconds: F64) {
   @camera.window = window
   for request in replace(edit @requests, []) { world.obey(request) }
   world.advance(seconds)
+  @report = Report.new(world)
+  @region = if @pointer is some(pixel) { region_at(@camera.place_at(pixel), world) } else { :rock }
+}
+
+fn region_at(place: Vec2, world: World) -> Region {
+  if is_in_valley(place) { return :valley }
+  if is_on_plateau(place, world.cave.network.strata) { :plateau } else { :rock }
 }

@@ -1,4 +1,5 @@
 import shading { vec2 }
+import ./story { Chapter }
 
 fn sinkhole_places(world: World) -> List<F32> {
   world.cave.boundary.sinkholes.map(junction => world.cave.network.junctions[junction].x)
@@ -17,4 +18,37 @@ test "a tap deep in the rock, or in the valley, does nothing" {
   var world = World.new(3)
   world.obey(:tap(each(vec2(150, 60), vec2(230, 110), vec2(-40, 105))))
   expect sinkhole_places(world) == sinkhole_places(World.new(3))
+}
+
+// Runs the world until its story reaches another chapter, and returns that.
+fn next_chapter(edit world: World) -> Chapter {
+  before = world.story.chapter(world.cave)
+  for _ in 0..200 {
+    world.advance(0.25)
+    if world.story.chapter(world.cave) != before { break }
+  }
+
+  world.story.chapter(world.cave)
+}
+
+test "the story follows the cave from one level to the next" {
+  set_time_limit(2m)
+  var world = World.new(3)
+  expect world.story.chapter(world.cave) == :seeping
+  expect next_chapter(edit world) == :breakthrough and 10.0 < world.time < 30.0
+  expect next_chapter(edit world) == :rounding
+  expect next_chapter(edit world) == :ripe
+
+  world.obey(:drag_river(50.0))
+  expect next_chapter(edit world) == :capturing and world.story.levels == [80.0]
+  expect next_chapter(edit world) == :breakthrough and world.story.levels == [80.0, 50.0]
+}
+
+test "with every sinkhole plugged, the story says that no water gets in" {
+  var world = World.new(3)
+  for junction in copy world.cave.boundary.sinkholes {
+    world.obey(:tap(world.cave.network.junctions[junction]))
+  }
+
+  expect world.story.chapter(world.cave) == :dry
 }

@@ -27,7 +27,9 @@ pub fn Surface.at(x: F32, stage: Stage) -> Surface {
   for sinkhole in stage.sinkholes {
     distance = (x - sinkhole.throat.x).abs()
     sunk = max(sunk, sinkhole.depth * smoothstep(funnels.radius, 0, distance).pow(1.5))
-    if sinkhole.depth > 0 and distance < from_throat { (from_throat, pond) = (distance, sinkhole.pond) }
+    if sinkhole.depth > 0 and distance < from_throat {
+      (from_throat, pond) = (distance, sinkhole.pond)
+    }
   }
 
   Surface { height: stage.strata.ground_height(x) - sunk, sunk, from_throat, pond }
@@ -39,16 +41,21 @@ pub fn paint(behind: Rgb, at: Vec2, from_cliff: F32, stage: Stage) -> Rgb {
   depth = surface.height - at.y
   in_funnel = stage.cover(depth + surface.sunk) * smoothstep(0, 0.3, surface.sunk)
   pond_depth = surface.pond - at.y + sin(at.x * 3 + stage.time * 4) * 0.05
-  behind.mix(turf(at) * (0.06 + 0.3 * exp((depth + surface.sunk) / -1.5)), in_funnel)
-    .mix(water_color(1) * (0.12 + 0.6 * exp(pond_depth.abs() / -0.4)), stage.cover(pond_depth) * in_funnel)
-    .mix(soil(at, depth), stage.cover(min(depth, from_cliff)))
+  behind
+      .mix(turf(at) * (0.06 + 0.3 * exp((depth + surface.sunk) / -1.5)), in_funnel)
+      .mix(
+        water_color(1) * (0.12 + 0.6 * exp(pond_depth.abs() / -0.4)),
+        stage.cover(pond_depth) * in_funnel,
+      )
+      .mix(soil(at, depth), stage.cover(min(depth, from_cliff)))
     + water_color(1) * runoff(at, surface, stage)
 }
 
 // Rain trickles down both sides of a sinkhole.
 fn runoff(at: Vec2, surface: Surface, stage: Stage) -> F32 {
   film = smoothstep(0.3 + stage.pixel, 0, (at.y - surface.height - 0.1).abs())
-  film * smoothstep(0, 3, surface.sunk) * (0.15 + noise(vec2(surface.from_throat * 1.5 + stage.time * 5, 0)))
+  film * smoothstep(0, 3, surface.sunk)
+    * (0.15 + noise(vec2(surface.from_throat * 1.5 + stage.time * 5, 0)))
 }
 
 fn soil(at: Vec2, depth: F32) -> Rgb {
@@ -56,4 +63,6 @@ fn soil(at: Vec2, depth: F32) -> Rgb {
   (earth * (0.6 + mottle(at * 0.9) * 0.8)).mix(turf(at), smoothstep(0.9, 0.3, depth))
 }
 
-pub fn turf(at: Vec2) -> Rgb { rgb(0.05, 0.1, 0.022) * (0.7 + noise(at * vec2(0.7, 0.5)) * 0.6) }
+pub fn turf(at: Vec2) -> Rgb {
+  rgb(0.05, 0.1, 0.022) * (0.7 + noise(at * vec2(0.7, 0.5)) * 0.6)
+}

@@ -44,5 +44,9 @@ fn daylight(at: Vec2, from_edge: F32, stage: Stage) -> Rgb {
 fn outside(at: Vec2, spot: Spot, stage: Stage) -> Rgb {
   behind = sky.color_at(at, stage)
   from_cliff = spot.behind_cliff(at)
-  if at.y < 90 and from_cliff < 2 { valley.paint(behind, at, stage) } else { ground.paint(behind, at, from_cliff, stage) }
+  if at.y < 90 and from_cliff < 2 {
+    valley.paint(behind, at, stage)
+  } else {
+    ground.paint(behind, at, from_cliff, stage)
+  }
 }

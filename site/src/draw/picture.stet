@@ -20,6 +20,7 @@ pub fn draw(world: World, camera: Camera, canvas: HTMLCanvasElement) {
     time: F32(world.time),
     strata: world.cave.network.strata,
     river: F32(world.cave.boundary.river),
+    stands: world.stands(),
     sinkholes: ground.sinkholes_of(world),
   }
 

@@ -1,12 +1,21 @@
 // What every shader needs to know about the frame, and a few formulas that they share.
 import shading { Camera2d, Rgb, Vec2, noise, rgb, saturate, smoothstep, vec2 }
 import ../land/strata { Strata }
+import ../land/terraces { Stands }
 
 // `throat` is where a sinkhole meets the rock, and `pond` is the height of the water in it.
 pub data Sinkhole { throat: Vec2 = Vec2.zero(), depth: F32 = 0, pond: F32 = 0 }
 
 // `pixel` is the width of one pixel in meters.
-pub data Stage { view: Camera2d, pixel: F32, time: F32, strata: Strata, river: F32, sinkholes: [Sinkhole; 8] }
+pub data Stage {
+  view: Camera2d,
+  pixel: F32,
+  time: F32,
+  strata: Strata,
+  river: F32,
+  stands: Stands,
+  sinkholes: [Sinkhole; 8],
+}
 
 // How much of a pixel a shape covers, given how far inside its edge the pixel's center is.
 pub fn Stage.cover(self, inside: F32) -> F32 { saturate(inside / @pixel + 0.5) }

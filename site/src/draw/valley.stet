@@ -1,19 +1,14 @@
 // The river, and the gravel that fills its valley.
 import shading { Rgb, Vec2, direction, exp, floor, mix, noise, rgb, sin, smoothstep, vec2 }
-import ../water/table { river_depth }
+import ../land/terraces { valley_floor }
 import ./ground { turf }
 import ./stage { Stage }
 
 pub fn paint(behind: Rgb, at: Vec2, stage: Stage) -> Rgb {
-  in_gravel = valley_floor(at.x, stage) - at.y
-  behind.mix(river(at, stage), stage.cover(river_surface(at.x, stage) - at.y) * 0.92)
+  in_gravel = valley_floor(at.x, stage.river, stage.stands) - at.y
+  behind
+    .mix(river(at, stage), stage.cover(river_surface(at.x, stage) - at.y) * 0.92)
     .mix(gravel(at, in_gravel, stage), stage.cover(in_gravel))
-}
-
-// The valley is filled with gravel, which the river washes away as it cuts down.
-pub fn valley_floor(x: F32, stage: Stage) -> F32 {
-  far_bank = min(84 + smoothstep(258, 300, x) * 4, 84 - (258 - x) * 4)
-  max(stage.river - F32(river_depth), far_bank) + (noise(vec2(x * 0.5, 2)) - 0.5) * 0.8
 }
 
 fn gravel(at: Vec2, depth: F32, stage: Stage) -> Rgb {
