@@ -30,6 +30,9 @@ footer {
   background: linear-gradient(90deg, #3fe0ae, #19b4d6, #2c6be0);
 }
 
+.controls { display: flex; flex-wrap: wrap; gap: 0.4rem 0.6rem; align-items: center; pointer-events: auto; text-shadow: none; }
+.controls label { margin-inline-end: 0.6rem; font-size: 0.9rem; }
+
 .labels { inset: 0; overflow: hidden; }
 .labels > span { position: absolute; white-space: nowrap; font-size: 0.85rem; }
 .level { translate: 0 -50%; font-family: var(--font-heading); font-style: italic; color: #e9d6b4; }

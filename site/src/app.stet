@@ -4,6 +4,7 @@ import gpu
 import graphics
 import shading { vec2 }
 import ./draw/picture
+import ./page/controls { Controls }
 import ./page/heading { Heading, Totals }
 import ./page/labels { Labels }
 import ./session
@@ -31,8 +32,9 @@ task find_gpu {
 // The world waits while there's no GPU, and then carries on where it was.
 task play {
   run while @screen is some(canvas)
+  restart on session.seed
 
-  var world = World.new(3)
+  var world = World.new(session.seed)
   var last_frame = await Window.next_frame()
   loop {
     now = await Window.next_frame()
@@ -60,7 +62,7 @@ view Page() {
     ></canvas>
     <Labels/>
     <Heading/>
-    <footer><Totals/></footer>
+    <footer><Totals/><Controls/></footer>
     if @has_gpu == false { <p role="alert">"This page needs WebGPU."</p> }
   </main>
 }

@@ -9,7 +9,7 @@ with test_tabs
 
 // The same world as the page's, which says where to look.
 fn twin_after(seconds: F64) -> World {
-  var twin = World.new(3)
+  var twin = World.new(session.first_seed)
   twin.advance(seconds)
   twin
 }
@@ -129,6 +129,7 @@ test "dragging the river down drains the tube, and leaves a terrace and a waterf
   expect best_near(tab, vec2(254, 75.7), greenness) > 15
   expect best_near(tab, vec2(243, 75.7), greenness) < 0
   expect tab.texts(css(".level")) == ["Level 1"]
+  expect tab.is_visible("Drag the river down") and not tab.is_checked("Let it cut down")
   expect tab.has_text(role(:status), "The spring has been left hanging.")
 
   var twin = twin_after(40.0)
@@ -150,6 +151,45 @@ test "the totals count the years, the passage, the rock and the acid" {
   expect 200 < figure(passage) < 600
   expect acid == "{rock} worth"
   expect (figure(rock) - twin_after(30.0).cave.rock.acid_spent / 8_000_000).abs() < 60
+}
+
+test "left alone, the river cuts down and the cave gains a level" {
+  set_time_limit(3m)
+  tab = open_world()
+  tab.click("3×")
+  wait(14s)
+  expect tab.texts(css(".level")).is_empty()
+  wait(20s)
+  expect tab.texts(css(".level")) == ["Level 1", "Level 2"]
+}
+
+test "a river that's been held back waits to be lowered" {
+  set_time_limit(3m)
+  tab = open_world()
+  tab.click("3×")
+  tab.click("Let it cut down")
+  wait(22s)
+  expect tab.has_text(role(:status), "Drag the river down to start another.")
+  for _ in 0..3 {
+    expect tab.is_enabled("Lower the river")
+    tab.click("Lower the river")
+    wait(3s)
+  }
+
+  expect tab.is_disabled("Lower the river") and not tab.is_visible("Drag the river down")
+}
+
+test "Pause stops the years, and New rock starts them again" {
+  set_time_limit(2m)
+  tab = open_world()
+  wait(10s)
+  tab.click("Pause")
+  paused = tab.texts(css(".totals dd"))
+  wait(5s)
+  expect tab.texts(css(".totals dd")) == paused and figure(paused[0]) > 5000
+  tab.click("New rock")
+  wait(1s)
+  expect figure(tab.texts(css(".totals dd"))[0]) == 0
 }
 
 fn figure(text: Str) -> Int {

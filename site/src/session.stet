@@ -8,6 +8,21 @@ import ./world { Request, World, is_in_valley, is_on_plateau }
 // What the pointer is over.
 pub type Region = rock | plateau | valley
 
+pub table Pace | label: Str | factor: F64 {
+  paused       | "Pause"    | 0.0
+  steady       | "1×"       | 1.0
+  fast         | "3×"       | 3.0
+}
+
+// The first rock was chosen for the cave that it makes.
+pub const first_seed: u16 = 3
+
+pub var seed = first_seed
+pub var pace = Pace.steady
+
+// A wild river cuts down by itself whenever a level is fully grown, until someone takes hold of it.
+pub var is_river_wild = true
+
 pub var camera = Camera {}
 pub var report = Report {}
 pub var region = Region.rock
@@ -22,6 +37,15 @@ var pointer: Vec2? = none
 var river_grip: F64? = none
 
 pub fn ask(request: Request) { @requests.push(request) }
+
+pub fn set_pace(chosen: Pace) { @pace = chosen }
+
+pub fn set_river_wild(is_wild: Bool) { @is_river_wild = is_wild }
+
+pub fn start_again() {
+  @seed = u16(Random.below(65_536))
+  @requests.clear()
+}
 
 fn pixel_of(event: PointerEvent) -> Vec2 { vec2(F32(event.x), F32(event.y)) }
 
@@ -38,7 +62,10 @@ pub fn press(event: PointerEvent) {
 pub fn move(event: PointerEvent) {
   @pointer = pixel_of(event)
   _ = @pointers.move(event) else return
-  if @river_grip is some(grip) { ask(:drag_river(F64(place_of(event).y) + grip)) }
+  if @river_grip is some(grip) {
+    @is_river_wild = false
+    ask(:drag_river(F64(place_of(event).y) + grip))
+  }
 }
 
 pub fn lift(event: PointerEvent) {
@@ -55,7 +82,8 @@ pub fn cancel(event: PointerEvent) {
 pub fn run_frame(edit world: World, window: Vec2, seconds: F64) {
   @camera.window = window
   for request in replace(edit @requests, []) { world.obey(request) }
-  world.advance(seconds)
+  if @is_river_wild and @pace != :paused and world.is_at_rest() { world.obey(:deepen_valley) }
+  world.advance(seconds, pace: @pace.factor)
   @report = Report.new(world)
   @region = if @pointer is some(pixel) { region_at(@camera.place_at(pixel), world) } else { :rock }
 }

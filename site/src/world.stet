@@ -9,11 +9,14 @@ import ./streams { Stream }
 
 const steps_per_second = 12.0
 
-// How fast the river can follow a drag, in meters a second.
-const river_speed = 30.0
+// Three drops of this size take the river from its highest to its lowest.
+const valley_drop = 22.0
+
+// The height that the river is on its way down to, and its speed in meters a second.
+data Descent { goal: F64, speed: F64 }
 
 // What a person can do to the world.
-pub type Request = tap(Vec2) | drag_river(height: F64)
+pub type Request = tap(Vec2) | add_sinkhole | drag_river(height: F64) | deepen_valley
 
 // `time` is in seconds of watching, and `steps_due` is how far the cave has fallen behind it.
 pub type World {
@@ -23,7 +26,7 @@ pub type World {
   pub readonly story: Story = Story.new(),
   pub readonly time: F64 = 0.0,
   steps_due: F64 = 0.0,
-  river_goal: F64 = highest_river,
+  descent: Descent = Descent { goal: highest_river, speed: 0.0 },
 }
 
 pub fn World.new(seed: u16) -> World {
@@ -33,11 +36,12 @@ pub fn World.new(seed: u16) -> World {
   World { streams: List.filled(young.network.joints.size, Stream {}), cave: young }
 }
 
-pub fn World.advance(edit self, seconds: F64) {
+// `pace` speeds up or stops the dissolving. Whatever else moves keeps its own time.
+pub fn World.advance(edit self, seconds: F64, pace: F64 = 1.0) {
   @time += seconds
   funnels.follow(edit @funnels, @cave, F32(seconds))
-  @cave.lower_river(max(@river_goal, @cave.boundary.river - river_speed * seconds))
-  @steps_due += seconds * steps_per_second
+  @cave.lower_river(max(@descent.goal, @cave.boundary.river - @descent.speed * seconds))
+  @steps_due += seconds * pace * steps_per_second
   while @steps_due >= 1.0 {
     @steps_due -= 1.0
     @cave.step()
@@ -49,7 +53,9 @@ pub fn World.advance(edit self, seconds: F64) {
 pub fn World.obey(edit self, request: Request) {
   match request {
     :tap(place) => if is_on_plateau(place, @cave.network.strata) { @toggle_sinkhole(place.x) }
-    :drag_river(height) => @river_goal = height
+    :add_sinkhole => @cave.open_sinkhole(@driest_place())
+    :drag_river(height) => @descent = Descent { goal: height, speed: 30.0 }
+    :deepen_valley => @descent = Descent { goal: @cave.boundary.river - valley_drop, speed: 8.0 }
   }
 }
 
@@ -67,6 +73,23 @@ fn World.toggle_sinkhole(edit self, x: F32) {
     other => (junctions[other].x - junctions[junction].x).abs() < funnels.radius
   )
   if near is some(existing) { @cave.plug_sinkhole(existing) } else { @cave.open_sinkhole(junction) }
+}
+
+// The junction under the ground that's furthest from any sinkhole.
+fn World.driest_place(self) -> Size {
+  junctions = @cave.network.junctions
+  places = List.filled_by(12, k => @cave.junction_under(F32(k) * 15 + 10))
+  driest = places.max_by(place => {
+    @cave.boundary.sinkholes.map(other => (junctions[other].x - junctions[place].x).abs()).min()
+      else 0
+  })
+
+  driest else panic("there are twelve places")
+}
+
+// Whether the newest level is fully grown, and the river hasn't yet begun to leave it.
+pub fn World.is_at_rest(self) -> Bool {
+  @story.chapter(@cave) == :ripe and @cave.boundary.river <= @descent.goal
 }
 
 pub fn World.stands(self) -> Stands {

@@ -52,3 +52,11 @@ test "with every sinkhole plugged, the story says that no water gets in" {
 
   expect world.story.chapter(world.cave) == :dry
 }
+
+test "an added sinkhole goes where there's the most room" {
+  var world = World.new(3)
+  world.obey(:add_sinkhole)
+  expect sinkhole_places(world) is [_, _, x] and x > 170
+  world.obey(:add_sinkhole)
+  expect sinkhole_places(world) is [_, _, _, x] and 120 < x < 145
+}
