@@ -5,7 +5,7 @@
 html, body { margin: 0; height: 100%; overflow: hidden; background: #0b0a10; }
 main { color: #f3ece2; user-select: none; }
 
-canvas { position: fixed; inset: 0; width: 100%; height: 100%; touch-action: none; }
+canvas { position: fixed; inset: 0; width: 100%; height: 100%; touch-action: none; outline-offset: -2px; }
 canvas.plateau { cursor: pointer; }
 canvas.valley { cursor: s-resize; }
 
@@ -32,6 +32,8 @@ footer {
 
 .controls { display: flex; flex-wrap: wrap; gap: 0.4rem 0.6rem; align-items: center; pointer-events: auto; text-shadow: none; }
 .controls label { margin-inline-end: 0.6rem; font-size: 0.9rem; }
+
+.zoom { position: fixed; inset: auto 0.7rem 3rem auto; }
 
 .labels { inset: 0; overflow: hidden; }
 .labels > span { position: absolute; white-space: nowrap; font-size: 0.85rem; }

@@ -4,7 +4,7 @@ import gpu
 import graphics
 import shading { vec2 }
 import ./draw/picture
-import ./page/controls { Controls }
+import ./page/controls { Controls, ZoomButtons }
 import ./page/heading { Heading, Totals }
 import ./page/labels { Labels }
 import ./session
@@ -59,9 +59,13 @@ view Page() {
       on.pointermove={session.move(event)}
       on.pointerup={session.lift(event)}
       on.pointercancel={session.cancel(event)}
+      on.wheel={session.turn_wheel(event)}
+      tabindex="0"
+      on.keydown={session.press_key(event)}
     ></canvas>
     <Labels/>
     <Heading/>
+    <ZoomButtons/>
     <footer><Totals/><Controls/></footer>
     if @has_gpu == false { <p role="alert">"This page needs WebGPU."</p> }
   </main>

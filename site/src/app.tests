@@ -2,7 +2,8 @@ import shading { Vec2 }
 import test_tabs { css, open_tab, role, wait }
 import ./draw/waterfalls
 import ./looking {
-  best_near, brightness, click_at, color_at, drag, draw, greenness, open_world, wateriness,
+  best_near, brightness, click_at, color_at, drag, draw, greenness, open_world, point_at,
+  wateriness,
 }
 
 with test_tabs
@@ -140,6 +141,26 @@ test "dragging the river down drains the tube, and leaves a terrace and a waterf
   tube = joint_with_most(twin, k => twin.cave.channels.joints[k].shape.radius)
   roof = color_at(tab, middle_of(twin, tube) + vec2(0, 1))
   expect brightness(roof) < 45 and wateriness(roof) < 20
+}
+
+test "the wheel zooms in on the pointer, and a drag moves the view" {
+  set_time_limit(2m)
+  tab = open_world()
+  wait(1s)
+  handle = tab.bounding_box(css(".handle"))
+  point_at(tab, vec2(128, 66))
+  tab.scroll_by(css("canvas"), 0.0, -300.0)
+  wait(1s)
+  zoomed = tab.bounding_box(css(".handle"))
+  expect zoomed.x > handle.x + 50.0
+
+  drag(tab, vec2(128, 66), vec2(108, 66))
+  wait(1s)
+  expect (tab.bounding_box(css(".handle")).x - (zoomed.x - 40.0)).abs() < 1.0
+
+  tab.press_in(css("canvas"), "0")
+  wait(1s)
+  expect tab.bounding_box(css(".handle")) == handle
 }
 
 test "the totals count the years, the passage, the rock and the acid" {

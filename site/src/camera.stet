@@ -1,27 +1,42 @@
 // Which part of the world a window shows.
 import shading { Camera2d, Vec2, vec2 }
+import extra/gestures { Motion }
+import extra/zoomable/zoom { Extent, Zoom }
 
-// The whole slice, with some sky above it and some basement below.
-const slice_center = vec2(128, 66)
-const slice_size = vec2(272, 160)
+pub const most_zoom = 8.0
+
+// The whole slice, with some sky above it and some basement below. The world's y runs up and the
+// window's runs down, so a view's height is negative.
+const whole_slice = Camera2d { top_left: vec2(-8, 146), size: vec2(272, -160) }
 
 // `window` is in CSS pixels.
-pub data Camera { window: Vec2 = slice_size }
+pub data Camera { window: Vec2 = vec2(272, 160), zoom: Zoom = Zoom.new() }
 
-pub fn Camera.pixels_per_meter(self) -> F32 {
-  min(@window.x / slice_size.x, @window.y / slice_size.y)
-}
-
-// The world's y runs up and the window's runs down, so the height is negative.
-pub fn Camera.view(self) -> Camera2d {
-  size = vec2(@window.x, -@window.y) / @pixels_per_meter()
-  Camera2d { top_left: slice_center - size / 2, size }
+// The window and the slice in pixels, across and then down, when the slice just fits.
+fn Camera.extents(self) -> (Extent, Extent) {
+  size = whole_slice.size.abs()
+  fitted = size * min(@window.x / size.x, @window.y / size.y)
+  (Extent.new(F64(@window.x), F64(fitted.x)), Extent.new(F64(@window.y), F64(fitted.y)))
 }
 
 pub fn Camera.place_at(self, pixel: Vec2) -> Vec2 {
-  @view().top_left + pixel / @window * @view().size
+  (across, down) = @extents()
+  x = zoom.point_at(F64(pixel.x), @zoom.x, @zoom.scale, across)
+  y = zoom.point_at(F64(pixel.y), @zoom.y, @zoom.scale, down)
+  whole_slice.top_left + vec2(F32(x), F32(y)) * whole_slice.size
+}
+
+pub fn Camera.view(self) -> Camera2d {
+  top_left = @place_at(Vec2.zero())
+  Camera2d { top_left, size: @place_at(@window) - top_left }
 }
 
 pub fn Camera.pixel_of(self, place: Vec2) -> Vec2 {
-  (place - @view().top_left) / @view().size * @window
+  view = @view()
+  (place - view.top_left) / view.size * @window
+}
+
+pub fn Camera.follow(edit self, motion: Motion) {
+  (across, down) = @extents()
+  @zoom.follow(motion, across, down, most_zoom)
 }

@@ -61,10 +61,12 @@ pub fn press(event: PointerEvent) {
 
 pub fn move(event: PointerEvent) {
   @pointer = pixel_of(event)
-  _ = @pointers.move(event) else return
+  motion = @pointers.move(event) else return
   if @river_grip is some(grip) {
     @is_river_wild = false
     ask(:drag_river(F64(place_of(event).y) + grip))
+  } else {
+    @camera.follow(motion)
   }
 }
 
@@ -76,6 +78,21 @@ pub fn lift(event: PointerEvent) {
 pub fn cancel(event: PointerEvent) {
   @river_grip = none
   @pointers.cancel(event)
+}
+
+pub fn turn_wheel(event: PointerEvent) {
+  event.prevent_default()
+  @camera.follow(gestures.wheel(event, always_zooms: true))
+}
+
+pub fn press_key(event: KeyEvent) {
+  @camera.follow(gestures.key(event, F64(@camera.window.x), F64(@camera.window.y)) else return)
+  event.prevent_default()
+}
+
+pub fn zoom_by(scale: F64) {
+  middle = @camera.window.to_f64() / 2.0
+  @camera.follow(gestures.Motion { x: middle.x, y: middle.y, scale })
 }
 
 // Moves the world on by one frame, in a window of this size.

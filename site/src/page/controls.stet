@@ -1,5 +1,7 @@
 // Buttons for all that the pointer can do to the world, and for the passing of time.
 import icons { Icon }
+import extra/zoomable/buttons
+import ../camera { most_zoom }
 import ../cave { lowest_river }
 import ../session { Pace }
 
@@ -34,5 +36,17 @@ pub view Controls() {
     <button class="small ghost" on.click={session.start_again()}>
       <Icon name={icons.rotate_ccw}/>"New rock"
     </button>
+  </div>
+}
+
+pub view ZoomButtons() {
+  live scale = session.camera.zoom.scale
+
+  <div class="zoom">
+    <buttons.Buttons
+      can_zoom_in={@scale < most_zoom}
+      can_zoom_out={@scale > 1.0}
+      on.zoom={session.zoom_by(value)}
+    />
   </div>
 }
