@@ -6,6 +6,7 @@ html, body { margin: 0; height: 100%; overflow: hidden; background: #0b0a10; }
 main { color: #f3ece2; user-select: none; }
 
 canvas { position: fixed; inset: 0; width: 100%; height: 100%; touch-action: none; outline-offset: -2px; }
+canvas.rock { cursor: none; }
 canvas.plateau { cursor: pointer; }
 canvas.valley { cursor: s-resize; }
 

@@ -44,7 +44,7 @@ task play {
     graphics.resize_to_display(canvas, most_pixels: 2_400_000)
     window = vec2(F32(max(canvas.client_width, 1)), F32(max(canvas.client_height, 1)))
     session.run_frame(edit world, window, seconds)
-    picture.draw(world, session.camera, canvas)
+    picture.draw(world, session.camera, session.lamp, canvas)
   }
 }
 
@@ -59,6 +59,7 @@ view Page() {
       on.pointermove={session.move(event)}
       on.pointerup={session.lift(event)}
       on.pointercancel={session.cancel(event)}
+      on.pointerleave={session.leave(event)}
       on.wheel={session.turn_wheel(event)}
       tabindex="0"
       on.keydown={session.press_key(event)}

@@ -25,6 +25,17 @@ fn joint_with_most(twin: World, score: fn(Size) -> F64) -> Size {
   List.filled_by(twin.streams.size, k => k).max_by(k => score(k)) else panic("there are joints")
 }
 
+fn main_canyon(twin: World) -> Size {
+  joint_with_most(twin, k => {
+    is_along = twin.cave.network.joints[k].course == :along
+    if is_along {
+      twin.cave.channels.joints[k].shape.slot_depth * twin.streams[k].water
+    } else {
+      0.0
+    }
+  })
+}
+
 test "the first screen has sky, soil, limestone, shale, gravel and a river" {
   set_time_limit(2m)
   tab = open_world()
@@ -82,12 +93,7 @@ test "a flooded tube is full of water, and a canyon is dark with a stream on its
   expect wateriness(color_at(tab, middle_of(twin, tube) - vec2(0, 1))) > 60
   expect wateriness(color_at(tab, middle_of(twin, tube) - vec2(0, 9))) < 25
 
-  canyon = joint_with_most(twin, k => if is_along[k] {
-    shapes[k].slot_depth * twin.streams[k].water
-  } else {
-    0.0
-  })
-
+  canyon = main_canyon(twin)
   floor = middle_of(twin, canyon) + vec2(0, F32(shapes[canyon].floor()))
   expect brightness(color_at(tab, middle_of(twin, canyon) - vec2(0, 1))) < 55
   expect best_near(tab, floor + vec2(0, 0.3), wateriness) > 50
@@ -141,6 +147,29 @@ test "dragging the river down drains the tube, and leaves a terrace and a waterf
   tube = joint_with_most(twin, k => twin.cave.channels.joints[k].shape.radius)
   roof = color_at(tab, middle_of(twin, tube) + vec2(0, 1))
   expect brightness(roof) < 45 and wateriness(roof) < 20
+}
+
+test "the lamp lights the passage that it's in, and not one far away" {
+  set_time_limit(3m)
+  tab = open_world()
+  wait(35s)
+  tab.click("Pause")
+  twin = twin_after(35.0)
+  canyon = middle_of(twin, main_canyon(twin)) - vec2(0, 1)
+  draw(tab)
+  (unlit, far_away) = (color_at(tab, canyon), color_at(tab, vec2(180, 30)))
+
+  point_at(tab, canyon + vec2(3, 0))
+  wait(1s)
+  draw(tab)
+  lit = color_at(tab, canyon)
+  expect lit.r > unlit.r + 70 and lit.r > lit.b + 30
+  expect color_at(tab, vec2(180, 30)) == far_away
+
+  point_at(tab, vec2(100, 140))
+  wait(1s)
+  draw(tab)
+  expect color_at(tab, canyon) == unlit
 }
 
 test "the wheel zooms in on the pointer, and a drag moves the view" {

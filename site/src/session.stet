@@ -2,11 +2,12 @@
 import shading { Vec2, vec2 }
 import extra/gestures
 import ./camera { Camera }
+import ./lamp { Lamp }
 import ./report { Report }
 import ./world { Request, World, is_in_valley, is_on_plateau }
 
 // What the pointer is over.
-pub type Region = rock | plateau | valley
+pub type Region = sky | rock | plateau | valley
 
 pub table Pace | label: Str | factor: F64 {
   paused       | "Pause"    | 0.0
@@ -24,8 +25,9 @@ pub var pace = Pace.steady
 pub var is_river_wild = true
 
 pub var camera = Camera {}
+pub var lamp = Lamp {}
 pub var report = Report {}
-pub var region = Region.rock
+pub var region = Region.sky
 
 var requests: List<Request> = []
 var pointers = gestures.Pointers.new()
@@ -80,6 +82,11 @@ pub fn cancel(event: PointerEvent) {
   @pointers.cancel(event)
 }
 
+// A finger that's lifted leaves the lamp where it was, since it was hiding what it lit.
+pub fn leave(event: PointerEvent) {
+  if not event.touch { @pointer = none }
+}
+
 pub fn turn_wheel(event: PointerEvent) {
   event.prevent_default()
   @camera.follow(gestures.wheel(event, always_zooms: true))
@@ -102,10 +109,15 @@ pub fn run_frame(edit world: World, window: Vec2, seconds: F64) {
   if @is_river_wild and @pace != :paused and world.is_at_rest() { world.obey(:deepen_valley) }
   world.advance(seconds, pace: @pace.factor)
   @report = Report.new(world)
-  @region = if @pointer is some(pixel) { region_at(@camera.place_at(pixel), world) } else { :rock }
+
+  place = @pointer.map(pixel => @camera.place_at(pixel))
+  @region = if place is some(seen) { region_at(seen, world) } else { :sky }
+  @lamp.follow(if @region == :rock { place } else { none }, F32(seconds))
 }
 
 fn region_at(place: Vec2, world: World) -> Region {
   if is_in_valley(place) { return :valley }
-  if is_on_plateau(place, world.cave.network.strata) { :plateau } else { :rock }
+  strata = world.cave.network.strata
+  if is_on_plateau(place, strata) { return :plateau }
+  if place.y < strata.ground_height(place.x) { :rock } else { :sky }
 }

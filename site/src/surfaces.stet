@@ -6,27 +6,30 @@ import ./cave { Cave }
 pub const least_stream: F32 = 0.01
 
 // A shallow stream is shown deeper than it is, so that it can be seen.
-pub fn stream_depth(stream: F32) -> F32 { 0.2 + stream.sqrt() * 0.35 }
+fn stream_depth(stream: F32) -> F32 { 0.2 + stream.sqrt() * 0.35 }
 
 // Whether water has backed up at a junction, and isn't just running over its floor.
-pub fn is_ponded(cave: Cave, junction: Size) -> Bool {
+fn is_ponded(cave: Cave, junction: Size) -> Bool {
   cave.table.heads[junction] - cave.channels.floors[junction] > 0.6
 }
 
-// The height of the water at each end of a joint, or none if there's none to see. A stream slopes
-// with its floor, but a pool lies flat.
-pub fn levels(cave: Cave, k: Size, stream: F32) -> Vec2? {
+const no_water: F32 = -99
+
+// `ends` is the height of a joint's stream at each end, and `pool` is that of any standing water.
+pub data Levels { ends: Vec2 = vec2(no_water, no_water), pool: F32 = no_water }
+
+pub fn levels(cave: Cave, k: Size, stream: F32) -> Levels {
   joint = cave.network.joints[k]
   heads = vec2(F32(cave.table.heads[joint.a]), F32(cave.table.heads[joint.b]))
-  if joint.course == :along and stream >= least_stream {
-    ends = vec2(cave.network.junctions[joint.a].y, cave.network.junctions[joint.b].y)
-    return heads.max(ends + F32(cave.channels.joints[k].shape.floor()) + stream_depth(stream))
+  var found = Levels {}
+  if is_ponded(cave, if heads.x < heads.y { joint.a } else { joint.b }) {
+    found.pool = min(heads.x, heads.y)
   }
 
-  pool = min(heads.x, heads.y)
-  if is_ponded(cave, if heads.x < heads.y { joint.a } else { joint.b }) {
-    vec2(pool, pool)
-  } else {
-    none
+  if joint.course == :along and stream >= least_stream {
+    ends = vec2(cave.network.junctions[joint.a].y, cave.network.junctions[joint.b].y)
+    found.ends = heads.max(ends + F32(cave.channels.joints[k].shape.floor()) + stream_depth(stream))
   }
+
+  found
 }

@@ -1,7 +1,8 @@
 // The cut face of the rock: limestone beds, shale lenses, and the basement under them.
-import shading { Rgb, Vec2, floor, mix, noise, rgb, smoothstep, vec2 }
+import math { tau }
+import shading { Rgb, Vec2, floor, fract, ln, mix, noise, rgb, smoothstep, vec2 }
 import ../land/strata { bed_thickness, cliff_x }
-import ./stage { Stage, mottle, wobble }
+import ./stage { Stage, mottle, scatter, wobble }
 
 // A place in the rock. `flat` is where it was before the folding, and `rise` is how far up its bed
 // it is, from 0 to 1.
@@ -49,13 +50,25 @@ fn Spot.limestone(self, stage: Stage) -> Rgb {
   grit =
     (noise(@flat * 3.5) - 0.5) * stage.detail(0.5) + (noise(@flat * 13) - 0.5) * stage.detail(0.12)
   rgb(0.2, 0.135, 0.075).mix(rgb(0.125, 0.115, 0.1), hue)
-    * (shade * (1 + layers * 0.22 + stains * 0.5 + grit * 0.2))
+    * (shade * (1 + layers * 0.22 + stains * 0.5 + grit * 0.2 + @fossil(stage)))
+}
+
+// Here and there, the cut runs through the coiled shell of an ammonite.
+fn Spot.fossil(self, stage: Stage) -> F32 {
+  cell = vec2(floor(@flat.x / 4), @bed)
+  luck = scatter(cell + 7)
+  if luck.x > 0.09 { return 0 }
+  offset = vec2(@flat.x - cell.x * 4 - 2, (@rise - 0.5) * bed_thickness) / (0.45 + luck.y * 0.45)
+  turn = offset.y.atan2(offset.x) / F32(tau) + luck.y
+  whorl = ln(offset.length() + 0.01) * 1.6 - turn
+  shell = smoothstep(0.3, 0.1, fract(whorl)) + smoothstep(0.3, 0.1, fract(turn * 18)) * 0.5
+  if floor(whorl) + turn < -0.5 { (shell * 0.7 - 0.1) * stage.detail(0.35) } else { 0 }
 }
 
 fn Spot.shale(self, stage: Stage) -> Rgb {
   leaves =
     (noise(@flat * vec2(0.25, 3)) - 0.5) + (noise(@flat * vec2(0.7, 11)) - 0.5) * stage.detail(0.15)
-  rgb(0.075, 0.035, 0.035) * (1 + leaves * 0.9)
+  rgb(0.07, 0.034, 0.028) * (1 + leaves * 0.9)
 }
 
 fn Spot.basement(self) -> Rgb {

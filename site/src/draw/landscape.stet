@@ -5,6 +5,7 @@ import ../land/strata { bed_count }
 import ./bedrock { Spot }
 import ./ground
 import ./hollows { Hollow }
+import ./lamplight
 import ./sky
 import ./stage { Stage }
 import ./valley
@@ -29,15 +30,17 @@ fn cut_face(at: Vec2, spot: Spot, from_edge: F32, hollows: Texture, stage: Stage
   (rock, hollow) = (spot.color(stage), Hollow.at(at, hollows, stage))
   opening = stage.cover(min(hollow.inside, min(-spot.inside_shale(stage), spot.flat.y)))
   rim = smoothstep(-0.7, 0, hollow.inside).powi(2) * saturate(hollow.inside + 0.7)
-  face = rock * daylight(at, from_edge, stage) * (1 + rim * 0.9)
+  lamp = lamplight.light_at(at, hollows, stage)
+  ambient = daylight(at, from_edge, stage) * (lamplight.dazzle(at, stage) * (1 + rim * 0.9))
+  face = rock * (ambient + lamp * 0.25)
   if opening == 0 { return face }
-  face.mix(hollow.color(at, rock, hollows, stage), opening)
+  face.mix(hollow.color(at, rock, lamp, hollows, stage), opening)
 }
 
 // The light dies away with depth, and catches the rock's edges.
 fn daylight(at: Vec2, from_edge: F32, stage: Stage) -> Rgb {
   is_in_the_open = smoothstep(170, 200, at.x) * smoothstep(-4, 4, at.y - stage.river)
-  rgb(0.4, 0.44, 0.55).mix(rgb(0.8, 0.75, 0.72), smoothstep(0, 115, at.y))
+  rgb(0.3, 0.33, 0.45).mix(rgb(0.7, 0.62, 0.6), smoothstep(0, 115, at.y))
     + rgb(1.4, 0.8, 0.4) * (exp(from_edge.abs() / -2.5) * is_in_the_open)
 }
 

@@ -4,21 +4,24 @@ import gpu
 import graphics { Frame, RenderPass, Texture }
 import shading { Rgb, Vec2, black, exp, transparent, vec2 }
 import ../camera { Camera }
+import ../lamp { Lamp }
 import ../world { World }
 import ./cracks { Crack }
 import ./ground
 import ./landscape
+import ./lamplight
 import ./stage { Stage }
 import ./tunnels
 import ./waterfalls
 
-pub fn draw(world: World, camera: Camera, canvas: HTMLCanvasElement) {
+pub fn draw(world: World, camera: Camera, lamp: Lamp, canvas: HTMLCanvasElement) {
   var frame = Frame.new(canvas)
   stage = Stage {
     view: camera.view(),
     pixel: camera.view().size.x / F32(frame.width),
     time: F32(world.time),
     strata: world.cave.network.strata,
+    lamp,
     river: F32(world.cave.boundary.river),
     stands: world.stands(),
     sinkholes: ground.sinkholes_of(world),
@@ -40,7 +43,8 @@ pub fn draw(world: World, camera: Camera, canvas: HTMLCanvasElement) {
   })
 
   frame.render_to_screen(black, (edit pass) => pass.fill(pixel => {
-    develop(pixel.sample(scene, pixel.uv).rgb(), pixel.uv)
+    flare = lamplight.flare(stage.view.top_left + pixel.uv * stage.view.size, stage)
+    develop(pixel.sample(scene, pixel.uv).rgb() + flare, pixel.uv)
   }))
 }
 

@@ -1,5 +1,6 @@
 // What every shader needs to know about the frame, and a few formulas that they share.
-import shading { Camera2d, Rgb, Vec2, noise, rgb, saturate, smoothstep, vec2 }
+import shading { Camera2d, Rgb, Vec2, fract, noise, rgb, saturate, smoothstep, vec2, vec3 }
+import ../lamp { Lamp }
 import ../land/strata { Strata }
 import ../land/terraces { Stands }
 
@@ -12,6 +13,7 @@ pub data Stage {
   pixel: F32,
   time: F32,
   strata: Strata,
+  lamp: Lamp,
   river: F32,
   stands: Stands,
   sinkholes: [Sinkhole; 8],
@@ -32,6 +34,13 @@ pub fn wobble(at: Vec2) -> Vec2 {
 // Noise at three scales, from 0 to 1.
 pub fn mottle(at: Vec2) -> F32 {
   noise(at) * 0.55 + noise(at * 2.3 + 17) * 0.3 + noise(at * 5.1 + 31) * 0.15
+}
+
+// Two numbers from 0 to 1 that look random, for a cell of a grid. It's much cheaper than noise.
+pub fn scatter(cell: Vec2) -> Vec2 {
+  mixed = (vec3(cell.x, cell.y, cell.x) * vec3(0.1031, 0.103, 0.0973)).map(fract)
+  stirred = mixed + mixed.dot(vec3(mixed.y, mixed.z, mixed.x) + 33.33)
+  (vec2(stirred.x + stirred.y, stirred.x + stirred.z) * vec2(stirred.z, stirred.y)).map(fract)
 }
 
 // How far along a line its nearest point to `at` is, from 0 to 1.

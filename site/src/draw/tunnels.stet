@@ -2,14 +2,12 @@
 // keeps the greatest value in each channel, so that they merge wherever they meet.
 import shading { Quad, Rgba, Vec2, mix, noise, saturate, smoothstep, sqrt, vec2 }
 import ../land/network { is_on_cliff }
-import ../surfaces
+import ../surfaces { Levels }
 import ../world { World }
 import ./hollows { Hollow, margin }
 import ./stage { distance_to_line, progress_along, wobble }
 
-const far_below = vec2(-99, -99)
-
-// `from` and `to` are the ends of the tube's center line, and the water stands at `levels` there.
+// `from` and `to` are the ends of the tube's center line.
 pub data Tunnel {
   from: Vec2,
   to: Vec2,
@@ -17,7 +15,7 @@ pub data Tunnel {
   radius: F32,
   slot_width: F32,
   slot_depth: F32,
-  levels: Vec2,
+  levels: Levels,
   stream: F32,
   acidity: F32,
 }
@@ -44,7 +42,7 @@ fn Tunnel.new(world: World, k: Size) -> Tunnel {
     radius: F32(shape.radius),
     slot_width: F32(shape.slot_width),
     slot_depth: F32(shape.slot_depth),
-    levels: surfaces.levels(world.cave, k, world.streams[k].water) else far_below,
+    levels: surfaces.levels(world.cave, k, world.streams[k].water),
     stream: world.streams[k].water,
     acidity: world.streams[k].acidity(),
   }
@@ -64,14 +62,19 @@ pub fn Tunnel.map_at(self, at: Vec2) -> Rgba {
   inside = max(radius - off_center, in_slot)
 
   // A tube's far wall is round. A slot's is close and flat, with ledges or flutes.
-  ribs = noise(ragged * if @is_shaft { vec2(3, 0.25) } else { vec2(0.2, 2.6) })
-  slot_recess = min(sqrt(max(in_slot, 0)), @slot_width * (0.25 + ribs * 0.35))
+  ribs = noise(ragged * if @is_shaft { vec2(2.2, 0.2) } else { vec2(0.15, 1.7) })
+  slot_recess = min(sqrt(max(in_slot, 0)), @slot_width * (0.3 + ribs * 0.3))
   recess = max(sqrt(max(radius * radius - off_center * off_center, 0)), slot_recess)
 
-  level = mix(@levels.x, @levels.y, progress_along(at, @from, @to))
-  underwater = min(level - at.y, inside * 2 + 0.5)
+  underwater = min(@water_level(at) - at.y, inside * 2 + 0.5)
   acidity = @acidity * smoothstep(0, 0.15, @stream) * saturate(underwater + 1)
   Hollow { inside, recess, underwater, acidity }.to_texel()
+}
+
+// A tube's round ends reach into its neighbors. Its stream spills away there, but a pool doesn't.
+fn Tunnel.water_level(self, at: Vec2) -> F32 {
+  past_ends = max(max(@from.x - at.x, at.x - @to.x), 0)
+  max(mix(@levels.ends.x, @levels.ends.y, progress_along(at, @from, @to)) - past_ends, @levels.pool)
 }
 
 // A canyon is what a thin line would sweep out as it sank from the tube's center to the floor.

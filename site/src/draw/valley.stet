@@ -2,7 +2,7 @@
 import shading { Rgb, Vec2, direction, exp, floor, mix, noise, rgb, sin, smoothstep, vec2 }
 import ../land/terraces { valley_floor }
 import ./ground { turf }
-import ./stage { Stage }
+import ./stage { Stage, scatter }
 
 pub fn paint(behind: Rgb, at: Vec2, stage: Stage) -> Rgb {
   in_gravel = valley_floor(at.x, stage.river, stage.stands) - at.y
@@ -23,7 +23,7 @@ fn gravel(at: Vec2, depth: F32, stage: Stage) -> Rgb {
 fn pebbles(at: Vec2, stage: Stage) -> F32 {
   grid = vec2(at.x * 0.55 + at.y * 0.3, at.y * 0.75 + at.x * 0.07)
   cell = grid.map(floor)
-  (size, shift) = (noise(cell), noise(cell + 50))
+  Vec2 { x: size, y: shift } = scatter(cell)
   offset = grid - cell - 0.5 - direction(shift * 20) * (0.3 * (1 - size))
   stage.cover((0.12 + size * 0.3 - offset.length()) * 1.5) * (0.3 + shift * 0.7 + offset.y)
 }
