@@ -47,3 +47,17 @@ footer {
   .handle.urgent { animation: beckon 0.8s ease-in-out infinite alternate; }
 }
 @keyframes beckon { to { transform: translateY(0.45rem); background: #17527a; } }
+
+.notebook {
+  position: fixed; inset: 0.9rem 0.9rem auto auto; width: 25rem; padding: 0.6rem; pointer-events: none;
+  display: flex; gap: 0.8rem; border-radius: 0.6rem; background: #16110ee0; box-shadow: 0 2px 16px #0006;
+}
+.notebook svg { flex: none; width: 8.5rem; height: 8.5rem; border-radius: 0.3rem; background: #382c22; }
+.notebook h2 { margin: 0; font-size: 1.3rem; font-weight: 500; }
+.notebook p { margin: 0 0 0.3rem; font-size: 0.88rem; line-height: 1.3; color: #c4b8ad; }
+.notebook .size { color: #f0c584; }
+.notebook .wet { color: #62dcc0; }
+.air { fill: #e9b468; }
+.water { fill: #18a8a4; }
+.caver { fill: #d9cdbf; }
+.caver path { fill: none; stroke: #d9cdbf; stroke-width: 0.17; stroke-linecap: round; stroke-linejoin: round; }

@@ -7,6 +7,7 @@ import ./draw/picture
 import ./page/controls { Controls, ZoomButtons }
 import ./page/heading { Heading, Totals }
 import ./page/labels { Labels }
+import ./page/notebook { Notebook }
 import ./session
 import ./world { World }
 
@@ -66,6 +67,7 @@ view Page() {
     ></canvas>
     <Labels/>
     <Heading/>
+    if session.survey is some(survey) { <Notebook survey={survey}/> }
     <ZoomButtons/>
     <footer><Totals/><Controls/></footer>
     if @has_gpu == false { <p role="alert">"This page needs WebGPU."</p> }

@@ -172,6 +172,34 @@ test "the lamp lights the passage that it's in, and not one far away" {
   expect color_at(tab, canyon) == unlit
 }
 
+test "the notebook describes the passage at the lamp, until the water leaves it for good" {
+  set_time_limit(3m)
+  tab = open_world()
+  tab.click("3×")
+  wait(13s)
+  twin = twin_after(39.0)
+  point_at(tab, middle_of(twin, main_canyon(twin)) - vec2(0, 1.5))
+  wait(250ms)
+  expect tab.texts(css(".notebook h2")) == ["Canyon"]
+  expect tab.has_text(css(".condition"), "A stream of")
+
+  tube = joint_with_most(twin, k => twin.cave.channels.joints[k].shape.radius)
+  point_at(tab, middle_of(twin, tube))
+  wait(250ms)
+  expect tab.texts(css(".notebook h2")) == ["Tube"]
+  expect not tab.has_text(css(".condition"), "Abandoned")
+
+  wait(12s)
+  expect tab.texts(css(".condition")) == ["Abandoned, so it keeps its shape."]
+  size = tab.texts(css(".size"))
+  wait(5s)
+  expect tab.texts(css(".size")) == size
+
+  point_at(tab, vec2(185, 96))
+  wait(250ms)
+  expect tab.count(css(".notebook")) == 0
+}
+
 test "the wheel zooms in on the pointer, and a drag moves the view" {
   set_time_limit(2m)
   tab = open_world()

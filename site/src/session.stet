@@ -4,6 +4,7 @@ import extra/gestures
 import ./camera { Camera }
 import ./lamp { Lamp }
 import ./report { Report }
+import ./survey { Survey }
 import ./world { Request, World, is_in_valley, is_on_plateau }
 
 // What the pointer is over.
@@ -26,6 +27,7 @@ pub var is_river_wild = true
 
 pub var camera = Camera {}
 pub var lamp = Lamp {}
+pub var survey: Survey? = none
 pub var report = Report {}
 pub var region = Region.sky
 
@@ -112,7 +114,9 @@ pub fn run_frame(edit world: World, window: Vec2, seconds: F64) {
 
   place = @pointer.map(pixel => @camera.place_at(pixel))
   @region = if place is some(seen) { region_at(seen, world) } else { :sky }
-  @lamp.follow(if @region == :rock { place } else { none }, F32(seconds))
+  underground = if @region == :rock { place } else { none }
+  @lamp.follow(underground, F32(seconds))
+  @survey = if underground is some(lit) { Survey.near(lit, world.cave) } else { none }
 }
 
 fn region_at(place: Vec2, world: World) -> Region {

@@ -1,9 +1,10 @@
 // The joints while they're still too narrow to see into. Each glows by how much water it carries.
 import graphics { Texture }
 import shading { Quad, Rgba, Vec2, ln, saturate, smoothstep }
+import ../lines { distance_to_line }
 import ../world { World }
 import ./hollows { Hollow }
-import ./stage { Stage, distance_to_line, water_color, wobble }
+import ./stage { Stage, water_color, wobble }
 
 // `stream` is the crack's flow, as a fraction of one sinkhole's rain.
 pub data Crack { from: Vec2, to: Vec2, width: F32, stream: F32, acidity: F32 }

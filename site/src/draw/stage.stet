@@ -43,15 +43,6 @@ pub fn scatter(cell: Vec2) -> Vec2 {
   (vec2(stirred.x + stirred.y, stirred.x + stirred.z) * vec2(stirred.z, stirred.y)).map(fract)
 }
 
-// How far along a line its nearest point to `at` is, from 0 to 1.
-pub fn progress_along(at: Vec2, from: Vec2, to: Vec2) -> F32 {
-  saturate((at - from).dot(to - from) / (to - from).length_squared())
-}
-
-pub fn distance_to_line(at: Vec2, from: Vec2, to: Vec2) -> F32 {
-  (at - from.mix(to, progress_along(at, from, to))).length()
-}
-
 // Water is drawn green while it's acid, and turns blue as the acid is spent.
 pub fn water_color(acidity: F32) -> Rgb {
   rgb(0.03, 0.22, 1)

@@ -2,10 +2,11 @@
 // keeps the greatest value in each channel, so that they merge wherever they meet.
 import shading { Quad, Rgba, Vec2, mix, noise, saturate, smoothstep, sqrt, vec2 }
 import ../land/network { is_on_cliff }
+import ../lines { distance_to_line, progress_along }
 import ../surfaces { Levels }
 import ../world { World }
 import ./hollows { Hollow, margin }
-import ./stage { distance_to_line, progress_along, wobble }
+import ./stage { wobble }
 
 // `from` and `to` are the ends of the tube's center line.
 pub data Tunnel {

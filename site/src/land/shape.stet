@@ -37,6 +37,8 @@ pub fn amount_of(area: F64, joint: Joint) -> Amount {
 // The height of the floor above the joint, which is 0 or less.
 pub fn Shape.floor(self) -> F64 { @center - @radius - @slot_depth }
 
+pub fn Shape.height(self) -> F64 { 2.0 * @radius + @slot_depth }
+
 // How wide the way is for water.
 pub fn Shape.width(self, joint: Joint) -> F64 {
   (joint.opening.powi(2) + (2.0 * @radius).powi(2) + @slot_width.powi(2)).sqrt()

@@ -1,0 +1,94 @@
+// What a caver would note down about the place where the lamp is.
+import shading { Vec2, vec2 }
+import ./cave { Cave }
+import ./land/network { Joint }
+import ./land/shape { Shape }
+import ./lines { distance_to_line }
+import ./report { passable_width }
+import ./surfaces
+import ./water/chemistry { full_stream }
+
+// The lamp finds a passage whose wall is within this many meters.
+const reach: F32 = 2.5
+
+pub table Kind | title: Str | origin: Str {
+  fissure      | "Fissure"  | "A crack that water has begun to open."
+  tube         | "Tube"     | "Dissolved all round, while it was full of water."
+  canyon       | "Canyon"   | "Cut downward, by a stream with air above it."
+  keyhole      | "Keyhole"  | "A tube that drained, and then had a canyon cut into its floor."
+  shaft        | "Shaft"    | "Fluted by water falling down a joint."
+}
+
+// `stream` is a fraction of one sinkhole's rain, and `water_depth` is measured from the floor.
+pub data Survey { kind: Kind, shape: Shape, stream: F64, water_depth: F64, is_abandoned: Bool }
+
+pub fn Survey.near(place: Vec2, cave: Cave) -> Survey? {
+  k = try nearest_passage(place, cave)
+  (joint, form) = (cave.network.joints[k], cave.channels.joints[k].shape)
+  water =
+    cave.flow.currents.sum(current => if current.branch.joint == k { current.water } else { 0 })
+  stream = F64(water) / F64(full_stream)
+  levels = surfaces.levels(cave, k, F32(stream))
+  surface = F64(max((levels.ends.x + levels.ends.y) / 2, levels.pool))
+  floor =
+    F64(cave.network.junctions[joint.a].y + cave.network.junctions[joint.b].y) / 2.0 + form.floor()
+  Survey {
+    kind: kind_of(joint, form),
+    shape: form,
+    stream,
+    water_depth: (surface - floor).clamp(0.0, form.height()),
+    is_abandoned: cave.rock.passages[k].is_abandoned(water),
+  }
+}
+
+fn kind_of(joint: Joint, form: Shape) -> Kind {
+  (has_tube, has_slot) = (form.radius * 2.0 >= passable_width, form.slot_depth >= passable_width)
+  if has_slot and joint.course == :across and form.slot_depth > form.radius * 2.0 { return :shaft }
+  if has_slot and joint.course == :along {
+    return if has_tube { :keyhole } else { :canyon }
+  }
+
+  if has_tube { :tube } else { :fissure }
+}
+
+fn nearest_passage(place: Vec2, cave: Cave) -> Size? {
+  var nearest: Size? = none, least_gap = reach
+  for k, channel in cave.channels.joints {
+    if channel.width < 0.25 { continue }
+    gap = gap_to(place, cave, k)
+    if gap < least_gap { (nearest, least_gap) = (k, gap) }
+  }
+
+  nearest
+}
+
+// Roughly how far outside a passage a place is, which is negative inside it.
+fn gap_to(place: Vec2, cave: Cave, k: Size) -> F32 {
+  (joint, form) = (cave.network.joints[k], cave.channels.joints[k].shape)
+  lift = vec2(0, if joint.course == :along { F32(form.floor() + form.height() / 2.0) } else { 0 })
+  (from, to) = (cave.network.junctions[joint.a] + lift, cave.network.junctions[joint.b] + lift)
+  distance_to_line(place, from, to) - F32(form.height() / 2.0)
+}
+
+pub fn Survey.size(self) -> Text {
+  (across, deep) = (meters(@shape.radius * 2.0), meters(@shape.slot_depth))
+  match @kind {
+    :fissure => "{meters(max(@shape.radius * 2.0, @shape.slot_width))} wide"
+    :tube => "{across} across"
+    :canyon => "{meters(@shape.slot_width)} wide, {deep} deep"
+    :keyhole => "{across} across, with a slot {deep} deep"
+    :shaft => "{deep} across"
+  }
+}
+
+fn meters(length: F64) -> Text { "{length.to_fixed(1)} m" }
+
+pub fn Survey.condition(self) -> Text {
+  if @is_abandoned { return "Abandoned, so it keeps its shape." }
+  carrying = "{max(@stream * 100.0, 1.0).to_fixed(0)}% of a sinkhole’s rain"
+  if @water_depth >= @shape.height() {
+    "Flooded, with {carrying}."
+  } else {
+    "A stream of {carrying}."
+  }
+}

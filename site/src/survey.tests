@@ -1,0 +1,30 @@
+const along = Joint { a: 0, b: 1, course: :along, length: 3.0, opening: 0.04 }
+
+fn shape_of(radius: F64, slot_depth: F64) -> Shape {
+  Shape { radius, slot_width: min(slot_depth, 0.8), slot_depth, center: 0.0 }
+}
+
+expect kind_of(along, shape_of(0.2, 0.3)) == :fissure
+expect kind_of(along, shape_of(1.5, 0.3)) == :tube
+expect kind_of(along, shape_of(0.2, 2.0)) == :canyon
+expect kind_of(along, shape_of(1.5, 2.0)) == :keyhole
+expect kind_of(Joint { ..along, course: :across }, shape_of(0.2, 2.0)) == :shaft
+expect kind_of(Joint { ..along, course: :across }, shape_of(1.5, 2.0)) == :tube
+
+test "a survey gives a passage's size, and says what the water is doing" {
+  stream = Survey {
+    kind: :keyhole,
+    shape: shape_of(1.5, 2.0),
+    stream: 0.42,
+    water_depth: 0.5,
+    is_abandoned: false,
+  }
+
+  expect stream.size() == "3.0 m across, with a slot 2.0 m deep"
+  expect stream.condition() == "A stream of 42% of a sinkhole’s rain."
+  expect Survey { ..stream, water_depth: 5.0 }.condition()
+    == "Flooded, with 42% of a sinkhole’s rain."
+  expect Survey { ..stream, is_abandoned: true }.condition() == "Abandoned, so it keeps its shape."
+}
+
+expect Survey.near(vec2(100, 50), Cave.new(1)) is none
