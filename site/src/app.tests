@@ -104,6 +104,22 @@ test "a flooded tube is full of water, and a canyon is dark with a stream on its
   expect best_near(tab, tallest.top.mix(tallest.foot, 0.5), wateriness) > 40
 }
 
+test "motes sparkle in the cracks, and move on" {
+  set_time_limit(2m)
+  tab = open_world()
+  wait(3s)
+  tab.click("Pause")
+  cave = twin_after(0.0).cave
+  throat = cave.network.junctions[cave.boundary.sinkholes[0]] - vec2(0, 1)
+  var seen = List<Int>()
+  for _ in 0..4 {
+    draw(tab)
+    seen.push(best_near(tab, throat, brightness))
+  }
+
+  expect (seen.max() else 0) > (seen.min() else 0) + 8
+}
+
 test "a click on the ground opens a sinkhole that fills with rain, and another plugs it" {
   set_time_limit(2m)
   tab = open_world()
@@ -146,7 +162,9 @@ test "dragging the river down drains the tube, and leaves a terrace and a waterf
   expect spring.foot.y == 55 and best_near(tab, spring.foot + vec2(-0.3, 2), wateriness) > 30
   tube = joint_with_most(twin, k => twin.cave.channels.joints[k].shape.radius)
   roof = color_at(tab, middle_of(twin, tube) + vec2(0, 1))
-  expect brightness(roof) < 45 and wateriness(roof) < 20
+
+  // The stream on its floor casts a faint glow, but nothing like the color of water.
+  expect brightness(roof) < 45 and wateriness(roof) < 40
 }
 
 test "the lamp lights the passage that it's in, and not one far away" {
@@ -169,7 +187,9 @@ test "the lamp lights the passage that it's in, and not one far away" {
   point_at(tab, vec2(100, 140))
   wait(1s)
   draw(tab)
-  expect color_at(tab, canyon) == unlit
+
+  // The glow of the passing motes comes and goes, but has hardly any red.
+  expect (color_at(tab, canyon).r - unlit.r).abs() < 10
 }
 
 test "the notebook describes the passage at the lamp, until the water leaves it for good" {

@@ -1,6 +1,6 @@
-// How much water each joint has carried lately. It's averaged over a few steps, so that the picture
-// doesn't flicker while the water table settles.
-import ./rules/flow { Flow }
+// How much water each joint has carried lately. While the water table is settling, a step's flow
+// can stray into the wrong joints, so the picture shows an average that doesn't flicker.
+import ./cave { Cave }
 import ./water/chemistry { full_stream }
 
 // Both are fractions of what one sinkhole takes in.
@@ -8,18 +8,23 @@ pub data Stream { water: F32 = 0, acid: F32 = 0 }
 
 pub fn Stream.acidity(self) -> F32 { @acid / max(@water, 1e-9) }
 
-const memory: F32 = 0.7
+const memory: F32 = 0.8
 
-pub fn follow(edit streams: [Stream], flow: Flow) {
+// No joint really has more of a fall than this, in meters.
+const steepest_fall = 8.0
+
+pub fn follow(edit streams: [Stream], cave: Cave) {
   for edit stream in streams {
     stream.water *= memory
     stream.acid *= memory
   }
 
-  weight = (1 - memory) / F32(full_stream)
-  for current in flow.currents {
+  for current in cave.flow.currents {
+    if current.water == 0 { continue }
+    capacity = cave.channels.joints[current.branch.joint].conductance * steepest_fall
+    water = F32(min(F64(current.water) / F64(full_stream), capacity)) * (1 - memory)
     edit stream = streams[current.branch.joint]
-    stream.water += F32(current.water) * weight
-    stream.acid += F32(current.acid) * weight
+    stream.water += water
+    stream.acid += water * F32(current.acid) / F32(current.water)
   }
 }

@@ -1,5 +1,5 @@
 // Where the water is seen to stand in a passage.
-import shading { Vec2, vec2 }
+import shading { Vec2, mix, vec2 }
 import ./cave { Cave }
 
 // A stream that's smaller than this isn't worth showing in a passage.
@@ -32,4 +32,19 @@ pub fn levels(cave: Cave, k: Size, stream: F32) -> Levels {
   }
 
   found
+}
+
+// A place in the water at one end of a joint. `lane` runs from 0 on one side of it to 1 on the
+// other.
+pub fn place_in_water(cave: Cave, k: Size, junction: Size, lane: F32) -> Vec2 {
+  (at, shape) = (cave.network.junctions[junction], cave.channels.joints[k].shape)
+  (floor, head) = (F32(cave.channels.floors[junction]), F32(cave.table.heads[junction]))
+  if cave.network.joints[k].course == :across {
+    width = if is_ponded(cave, junction) { F32(shape.radius) } else { min(F32(shape.radius), 0.3) }
+    return vec2(at.x + (lane * 2 - 1) * width * 0.7, min(at.y, max(head, floor + 0.2)))
+  }
+
+  bottom = at.y + F32(shape.floor())
+  top = min(bottom + F32(shape.height()), max(head, bottom + 0.45))
+  vec2(at.x, mix(bottom, top, 0.15 + lane * 0.7))
 }

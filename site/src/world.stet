@@ -4,6 +4,7 @@ import ./cave { Cave, highest_river }
 import ./funnels { Funnel }
 import ./land/strata { Strata, cliff_x }
 import ./land/terraces { Stands }
+import ./motes { Motes }
 import ./story { Story }
 import ./streams { Stream }
 
@@ -23,6 +24,7 @@ pub type World {
   pub readonly cave: Cave,
   pub readonly streams: List<Stream>,
   pub readonly funnels: List<Funnel> = [],
+  pub readonly motes: Motes = Motes.new(),
   pub readonly story: Story = Story.new(),
   pub readonly time: F64 = 0.0,
   steps_due: F64 = 0.0,
@@ -45,9 +47,12 @@ pub fn World.advance(edit self, seconds: F64, pace: F64 = 1.0) {
   while @steps_due >= 1.0 {
     @steps_due -= 1.0
     @cave.step()
-    streams.follow(edit @streams, @cave.flow)
+    streams.follow(edit @streams, @cave)
     @story.follow(@cave, @streams)
+    @motes.learn_ways(@cave)
   }
+
+  @motes.advance(@cave, seconds)
 }
 
 pub fn World.obey(edit self, request: Request) {

@@ -2,14 +2,16 @@
 import browser
 import gpu
 import graphics { Frame, RenderPass, Texture }
-import shading { Rgb, Vec2, black, exp, transparent, vec2 }
+import shading { black, transparent, vec2 }
 import ../camera { Camera }
 import ../lamp { Lamp }
 import ../world { World }
-import ./cracks { Crack }
+import ./cracks
+import ./film
 import ./ground
-import ./landscape
 import ./lamplight
+import ./landscape
+import ./sparks
 import ./stage { Stage }
 import ./tunnels
 import ./waterfalls
@@ -29,27 +31,28 @@ pub fn draw(world: World, camera: Camera, lamp: Lamp, canvas: HTMLCanvasElement)
 
   hollows = frame.render_to_texture(frame.width, frame.height, transparent, (edit pass) => {
     pass.camera = stage.view
-    pass.draw_quads(
-      gpu.Buffer.of(tunnels.of(world)),
-      :max,
-      tunnel => tunnel.quad(),
-      (pixel, tunnel) => tunnel.map_at(pixel.position_2d()),
-    )
+    map_hollows(edit pass, world)
   })
 
   scene = frame.render_to_texture(frame.width, frame.height, transparent, (edit pass) => {
     pass.camera = stage.view
-    draw_scene(edit pass, world, hollows, stage)
+    pass.fill(pixel => landscape.color_at(pixel.position_2d(), hollows, stage))
+    draw_water(edit pass, world, hollows, stage)
   })
 
-  frame.render_to_screen(black, (edit pass) => pass.fill(pixel => {
-    flare = lamplight.flare(stage.view.top_left + pixel.uv * stage.view.size, stage)
-    develop(pixel.sample(scene, pixel.uv).rgb() + flare, pixel.uv)
-  }))
+  finish(frame, scene, stage)
 }
 
-fn draw_scene(edit pass: RenderPass, world: World, hollows: Texture, stage: Stage) {
-  pass.fill(pixel => landscape.color_at(pixel.position_2d(), hollows, stage))
+fn map_hollows(edit pass: RenderPass, world: World) {
+  pass.draw_quads(
+    gpu.Buffer.of(tunnels.of(world)),
+    :max,
+    tunnel => tunnel.quad(),
+    (pixel, tunnel) => tunnel.map_at(pixel.position_2d()),
+  )
+}
+
+fn draw_water(edit pass: RenderPass, world: World, hollows: Texture, stage: Stage) {
   pass.draw_quads(
     gpu.Buffer.of(cracks.of(world)),
     :premultiplied,
@@ -62,10 +65,29 @@ fn draw_scene(edit pass: RenderPass, world: World, hollows: Texture, stage: Stag
     waterfall => waterfall.quad(),
     (pixel, waterfall) => waterfall.color_at(pixel.position_2d(), stage),
   )
+  pass.draw_quads(
+    gpu.Buffer.of(sparks.of(world)),
+    :add,
+    spark => spark.quad(stage),
+    (pixel, spark) => spark.color_at(pixel.position_2d(), stage),
+  )
 }
 
-// Darkens the corners, and lets bright colors fade gently to white.
-fn develop(light: Rgb, uv: Vec2) -> Rgb {
-  exposure = 1.35 - (uv - vec2(0.5, 0.45)).length_squared() * 0.9
-  (light * exposure).map(amount => 1 - exp(-amount))
+fn finish(take unfinished: Frame, scene: Texture, stage: Stage) {
+  var frame = unfinished
+  spread = vec2(F32(frame.height) / F32(frame.width), 1) * 0.022
+  glow = frame.render_to_texture(
+    frame.width.ceil_div(4),
+    frame.height.ceil_div(4),
+    transparent,
+    (edit pass) => { pass.fill(pixel => film.glow_at(pixel.uv, scene, spread)) },
+  )
+
+  frame.render_to_screen(black, (edit pass) => {
+    pass.camera = stage.view
+    pass.fill(pixel => {
+      light = pixel.sample(scene, pixel.uv).rgb() + pixel.sample(glow, pixel.uv).rgb() * 0.3
+      film.develop(light + lamplight.flare(pixel.position_2d(), stage), pixel.uv)
+    })
+  })
 }
