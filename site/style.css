@@ -31,6 +31,11 @@ footer {
   background: linear-gradient(90deg, #3fe0ae, #19b4d6, #2c6be0);
 }
 
+.key b { display: inline-block; width: 0.7rem; height: 0.7rem; margin-inline: 0.6rem 0.25rem; border-radius: 2px; }
+.key .dry { margin-inline-start: 0; background: #7a5d40; }
+.key .soaked { background: #41505f; }
+.key .shale { background: #502c29; }
+
 .controls { display: flex; flex-wrap: wrap; gap: 0.4rem 0.6rem; align-items: center; pointer-events: auto; text-shadow: none; }
 .controls label { margin-inline-end: 0.6rem; font-size: 0.9rem; }
 

@@ -70,8 +70,8 @@ test "the crack that's winning the race glows, and those far from it don't" {
   twin = twin_after(5.0)
   leader =
     joint_with_most(twin, k => if middle_of(twin, k).y < 85 { twin.streams[k].water } else { 0.0 })
-  expect best_near(tab, middle_of(twin, leader), wateriness) > 30
-  expect best_near(tab, vec2(20, 15), wateriness) < 15
+  expect best_near(tab, middle_of(twin, leader), color => max(color.g, color.b)) > 120
+  expect best_near(tab, vec2(20, 15), color => max(color.g, color.b)) < 75
 }
 
 test "a flooded tube is full of water, and a canyon is dark with a stream on its floor" {
@@ -104,20 +104,36 @@ test "a flooded tube is full of water, and a canyon is dark with a stream on its
   expect best_near(tab, tallest.top.mix(tallest.foot, 0.5), wateriness) > 40
 }
 
-test "motes sparkle in the cracks, and move on" {
+test "motes go on moving through the busy cracks while the rock is paused" {
   set_time_limit(2m)
   tab = open_world()
-  wait(3s)
+  wait(8s)
   tab.click("Pause")
-  cave = twin_after(0.0).cave
-  throat = cave.network.junctions[cave.boundary.sinkholes[0]] - vec2(0, 1)
-  var seen = List<Int>()
-  for _ in 0..4 {
-    draw(tab)
-    seen.push(best_near(tab, throat, brightness))
+  twin = twin_after(8.0)
+  joints = List.filled_by(twin.streams.size, k => k).sorted_by(k => -twin.streams[k].water)
+  places = joints[..40].map(k => middle_of(twin, k))
+  draw(tab)
+  before = places.map(place => color_at(tab, place).g)
+  draw(tab)
+  var changed = 0
+  for k, place in places {
+    if (color_at(tab, place).g - before[k]).abs() > 10 { changed += 1 }
   }
 
-  expect (seen.max() else 0) > (seen.min() else 0) + 8
+  expect changed >= 5
+}
+
+test "the water table stands high in tight rock, and falls once a route breaks through" {
+  set_time_limit(3m)
+  tab = open_world()
+  wait(3s)
+  draw(tab)
+  (high, low) = (vec2(5, 88), vec2(120, 62))
+  expect wateriness(color_at(tab, high)) > 0
+  wait(32s)
+  draw(tab)
+  expect wateriness(color_at(tab, high)) < -10
+  expect wateriness(color_at(tab, low)) > 0
 }
 
 test "a click on the ground opens a sinkhole that fills with rain, and another plugs it" {
@@ -244,7 +260,8 @@ test "the totals count the years, the passage, the rock and the acid" {
   set_time_limit(2m)
   tab = open_world()
   wait(30s)
-  [years, passage, rock, acid, _] = tab.texts(css(".totals dd")) else panic("there are five")
+  [years, passage, rock, acid, ..] =
+    tab.texts(css(".totals dd")) else panic("there are four figures")
   expect years is "17,500" | "18,000"
   expect 200 < figure(passage) < 600
   expect acid == "{rock} worth"

@@ -57,7 +57,7 @@ pub fn best_near(tab: BrowserTab, place: Vec2, score: fn(TestColor) -> Int) -> I
 
 pub fn brightness(color: TestColor) -> Int { (color.r + color.g + color.b) / 3 }
 
-// Rock and soil are gray or warm, so only water has much more green or blue than red.
+// Dry rock is warm and wet rock is cool, but only water has much more green or blue than red.
 pub fn wateriness(color: TestColor) -> Int { max(color.g, color.b) - color.r }
 
 pub fn greenness(color: TestColor) -> Int { color.g - max(color.r, color.b) }

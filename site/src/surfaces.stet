@@ -9,7 +9,7 @@ pub const least_stream: F32 = 0.01
 fn stream_depth(stream: F32) -> F32 { 0.2 + stream.sqrt() * 0.35 }
 
 // Whether water has backed up at a junction, and isn't just running over its floor.
-fn is_ponded(cave: Cave, junction: Size) -> Bool {
+pub fn is_ponded(cave: Cave, junction: Size) -> Bool {
   cave.table.heads[junction] - cave.channels.floors[junction] > 0.6
 }
 

@@ -35,6 +35,9 @@ pub fn World.new(seed: u16) -> World {
   var young = Cave.new(seed)
   young.open_sinkhole(young.junction_under(25))
   young.open_sinkhole(young.junction_under(90))
+
+  // The first few steps only fill the cracks, and aren't worth watching.
+  for _ in 0..20 { young.step() }
   World { streams: List.filled(young.network.joints.size, Stream {}), cave: young }
 }
 

@@ -1,8 +1,9 @@
 // Everything that fills an area of the picture: the sky, the valley, the soil and the rock.
-import graphics { Texture }
+import graphics { Grid, Texture }
 import shading { Rgb, Vec2, exp, rgb, saturate, smoothstep }
 import ../land/strata { bed_count }
 import ./bedrock { Spot }
+import ./damp
 import ./ground
 import ./hollows { Hollow }
 import ./lamplight
@@ -10,7 +11,7 @@ import ./sky
 import ./stage { Stage }
 import ./valley
 
-pub fn color_at(at: Vec2, hollows: Texture, stage: Stage) -> Rgb {
+pub fn color_at(at: Vec2, hollows: Texture, depths: Grid<F32>, stage: Stage) -> Rgb {
   spot = Spot.new(at, stage)
   below_soil = stage.strata.flat_plane(bed_count) - spot.flat.y
   in_slice = min(spot.behind_cliff(at), below_soil)
@@ -19,19 +20,20 @@ pub fn color_at(at: Vec2, hollows: Texture, stage: Stage) -> Rgb {
   var color = rgb(0, 0, 0)
   if rock < 1 { color = outside(at, spot, stage) }
   if rock > 0 {
-    color = color.mix(cut_face(at, spot, in_slice, hollows, stage), rock)
+    light = daylight(at, in_slice, stage) * damp.tint(at, spot, depths, stage)
+    color = color.mix(cut_face(at, spot, light, hollows, stage), rock)
   }
 
   color
 }
 
 // A tunnel's ragged edge can stray over shale, so the shale is drawn in front of it.
-fn cut_face(at: Vec2, spot: Spot, from_edge: F32, hollows: Texture, stage: Stage) -> Rgb {
+fn cut_face(at: Vec2, spot: Spot, light: Rgb, hollows: Texture, stage: Stage) -> Rgb {
   (rock, hollow) = (spot.color(stage), Hollow.at(at, hollows, stage))
   opening = stage.cover(min(hollow.inside, min(-spot.inside_shale(stage), spot.flat.y)))
   rim = smoothstep(-0.7, 0, hollow.inside).powi(2) * saturate(hollow.inside + 0.7)
   lamp = lamplight.light_at(at, hollows, stage)
-  ambient = daylight(at, from_edge, stage) * (lamplight.dazzle(at, stage) * (1 + rim * 0.9))
+  ambient = light * (lamplight.dazzle(at, stage) * (1 + rim * 0.9))
   face = rock * (ambient + lamp * 0.25)
   if opening == 0 { return face }
   face.mix(hollow.color(at, rock, lamp, hollows, stage), opening)

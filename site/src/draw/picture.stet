@@ -7,6 +7,7 @@ import ../camera { Camera }
 import ../lamp { Lamp }
 import ../world { World }
 import ./cracks
+import ./damp
 import ./film
 import ./ground
 import ./lamplight
@@ -34,9 +35,10 @@ pub fn draw(world: World, camera: Camera, lamp: Lamp, canvas: HTMLCanvasElement)
     map_hollows(edit pass, world)
   })
 
+  depths = damp.depths_of(world.cave)
   scene = frame.render_to_texture(frame.width, frame.height, transparent, (edit pass) => {
     pass.camera = stage.view
-    pass.fill(pixel => landscape.color_at(pixel.position_2d(), hollows, stage))
+    pass.fill(pixel => landscape.color_at(pixel.position_2d(), hollows, depths, stage))
     draw_water(edit pass, world, hollows, stage)
   })
 

@@ -5,7 +5,7 @@ import ./strata { Strata, bed_count, cliff_x }
 
 pub const column_count = 72
 pub const junction_count = column_count * (bed_count + 1)
-const west_edge: F32 = -8
+pub const west_edge: F32 = -8
 
 // A joint either parts two beds, or cuts across one.
 pub type Course = along | across

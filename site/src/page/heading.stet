@@ -17,5 +17,11 @@ pub view Totals() {
     <div><dt>"Rock removed"</dt><dd>"{@report.rock_removed.with_commas()} m³"</dd></div>
     <div><dt>"Acid spent"</dt><dd>"{@report.acid_spent.with_commas()} m³ worth"</dd></div>
     <div class="key"><dt>"Water"</dt><dd>"acid"<i></i>"spent"</dd></div>
+    <div class="key">
+      <dt>"Rock"</dt>
+      <dd>
+        <b class="dry"></b>"dry"<b class="soaked"></b>"waterlogged"<b class="shale"></b>"shale"
+      </dd>
+    </div>
   </dl>
 }
