@@ -62,6 +62,28 @@ test "the first screen has sky, soil, limestone, shale, gravel and a river" {
   expect wateriness(color_at(tab, vec2(230, 72))) < 0
 }
 
+test "rain falls on the plateau, where trees stand dark against the sky" {
+  set_time_limit(2m)
+  tab = open_world()
+  wait(1s)
+  draw(tab)
+  strata = twin_after(0.0).cave.network.strata
+  crowns = List.filled_by(30, k => vec2(F32(k) + 40, strata.ground_height(F32(k) + 40) + 4))
+  expect crowns.count(
+    place => greenness(color_at(tab, place)) > 0 and brightness(color_at(tab, place)) < 50
+  ) > 5
+
+  air = List.filled_by(60, k => vec2(F32(k) * 0.5 + 60, 122))
+  before = air.map(place => color_at(tab, place).g)
+  draw(tab)
+  var drops = 0
+  for k, place in air {
+    if (color_at(tab, place).g - before[k]).abs() > 8 { drops += 1 }
+  }
+
+  expect drops > 2
+}
+
 test "the crack that's winning the race glows, and those far from it don't" {
   set_time_limit(2m)
   tab = open_world()

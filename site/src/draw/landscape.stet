@@ -7,6 +7,7 @@ import ./damp
 import ./ground
 import ./hollows { Hollow }
 import ./lamplight
+import ./rain
 import ./sky
 import ./stage { Stage }
 import ./valley
@@ -47,7 +48,7 @@ fn daylight(at: Vec2, from_edge: F32, stage: Stage) -> Rgb {
 }
 
 fn outside(at: Vec2, spot: Spot, stage: Stage) -> Rgb {
-  behind = sky.color_at(at, stage)
+  behind = sky.color_at(at, stage) + rgb(0.1, 0.17, 0.17) * rain.streaks(at, stage)
   from_cliff = spot.behind_cliff(at)
   if at.y < 90 and from_cliff < 2 {
     valley.paint(behind, at, stage)

@@ -14,6 +14,7 @@ import ./lamplight
 import ./landscape
 import ./sparks
 import ./stage { Stage }
+import ./trees
 import ./tunnels
 import ./waterfalls
 
@@ -40,6 +41,7 @@ pub fn draw(world: World, camera: Camera, lamp: Lamp, canvas: HTMLCanvasElement)
     pass.camera = stage.view
     pass.fill(pixel => landscape.color_at(pixel.position_2d(), hollows, depths, stage))
     draw_water(edit pass, world, hollows, stage)
+    draw_life(edit pass, stage)
   })
 
   finish(frame, scene, stage)
@@ -72,6 +74,15 @@ fn draw_water(edit pass: RenderPass, world: World, hollows: Texture, stage: Stag
     :add,
     spark => spark.quad(stage),
     (pixel, spark) => spark.color_at(pixel.position_2d(), stage),
+  )
+}
+
+fn draw_life(edit pass: RenderPass, stage: Stage) {
+  pass.draw_quads(
+    gpu.Buffer.of(trees.of(stage)),
+    :alpha,
+    tree => tree.quad(),
+    (pixel, tree) => tree.color_at(pixel.position_2d(), stage),
   )
 }
 
