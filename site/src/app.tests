@@ -258,6 +258,26 @@ test "the notebook describes the passage at the lamp, until the water leaves it 
   expect tab.count(css(".notebook")) == 0
 }
 
+test "a caver's lamp shines in a level that has drained" {
+  set_time_limit(3m)
+  tab = open_world()
+  tab.click("3×")
+  wait(32s)
+  draw(tab)
+
+  // The lamp is by far the reddest thing in the dark of the first level.
+  twin = twin_after(45.0)
+  var reddest = 0
+  for k, channel in twin.cave.channels.joints {
+    if channel.shape.radius > 1.2 and 150 < middle_of(twin, k).x < 198 {
+      color = color_at(tab, middle_of(twin, k) - vec2(0, 0.5))
+      reddest = max(reddest, color.r)
+    }
+  }
+
+  expect reddest > 110
+}
+
 test "the wheel zooms in on the pointer, and a drag moves the view" {
   set_time_limit(2m)
   tab = open_world()

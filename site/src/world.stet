@@ -1,6 +1,7 @@
 // The cave, and all that goes on in and around it. None of it is on the GPU.
 import shading { Vec2 }
 import ./cave { Cave, highest_river }
+import ./cavers { Party }
 import ./funnels { Funnel }
 import ./land/strata { Strata, cliff_x }
 import ./land/terraces { Stands }
@@ -25,6 +26,7 @@ pub type World {
   pub readonly streams: List<Stream>,
   pub readonly funnels: List<Funnel> = [],
   pub readonly motes: Motes = Motes.new(),
+  pub readonly party: Party = Party.new(),
   pub readonly story: Story = Story.new(),
   pub readonly time: F64 = 0.0,
   steps_due: F64 = 0.0,
@@ -56,6 +58,7 @@ pub fn World.advance(edit self, seconds: F64, pace: F64 = 1.0) {
   }
 
   @motes.advance(@cave, seconds)
+  @party.advance(@cave, seconds)
 }
 
 pub fn World.obey(edit self, request: Request) {

@@ -8,6 +8,7 @@ import ../lamp { Lamp }
 import ../world { World }
 import ./cracks
 import ./damp
+import ./figures
 import ./film
 import ./ground
 import ./lamplight
@@ -41,7 +42,7 @@ pub fn draw(world: World, camera: Camera, lamp: Lamp, canvas: HTMLCanvasElement)
     pass.camera = stage.view
     pass.fill(pixel => landscape.color_at(pixel.position_2d(), hollows, depths, stage))
     draw_water(edit pass, world, hollows, stage)
-    draw_life(edit pass, stage)
+    draw_life(edit pass, world, hollows, stage)
   })
 
   finish(frame, scene, stage)
@@ -77,7 +78,13 @@ fn draw_water(edit pass: RenderPass, world: World, hollows: Texture, stage: Stag
   )
 }
 
-fn draw_life(edit pass: RenderPass, stage: Stage) {
+fn draw_life(edit pass: RenderPass, world: World, hollows: Texture, stage: Stage) {
+  pass.draw_quads(
+    gpu.Buffer.of(figures.of(world)),
+    :premultiplied,
+    figure => figure.quad(),
+    (pixel, figure) => figure.color_at(pixel.position_2d(), hollows, stage),
+  )
   pass.draw_quads(
     gpu.Buffer.of(trees.of(stage)),
     :alpha,
