@@ -93,7 +93,7 @@ test "the crack that's winning the race glows, and those far from it don't" {
   leader =
     joint_with_most(twin, k => if middle_of(twin, k).y < 85 { twin.streams[k].water } else { 0.0 })
   expect best_near(tab, middle_of(twin, leader), color => max(color.g, color.b)) > 120
-  expect best_near(tab, vec2(20, 15), color => max(color.g, color.b)) < 75
+  expect best_near(tab, vec2(20, 15), color => max(color.g, color.b)) < 90
 }
 
 test "a flooded tube is full of water, and a canyon is dark with a stream on its floor" {

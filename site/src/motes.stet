@@ -36,10 +36,13 @@ pub fn Motes.new() -> Motes {
   Motes { ways: List.filled(junction_count, []), rng: random.new(1) }
 }
 
-// Call this after the cave's flow has changed. Where a real stream has run dry, its old ways are
+// Call this after the cave's flow has changed. Where a passage has run dry, its old ways are
 // kept, so that the motes that are already there can get out.
 pub fn Motes.learn_ways(edit self, cave: Cave) {
-  for edit ways in @ways { ways.retain(way => way.water > full_stream / 20) }
+  for edit ways in @ways {
+    ways.retain(way => cave.channels.joints[way.branch.joint].width > 0.5)
+  }
+
   for current in cave.flow.currents {
     if current.water > 0 { @ways[current.from].clear() }
   }

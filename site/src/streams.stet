@@ -1,6 +1,7 @@
 // How much water each joint has carried lately. While the water table is settling, a step's flow
 // can stray into the wrong joints, so the picture shows an average that doesn't flicker.
 import ./cave { Cave }
+import ./land/network { is_on_cliff }
 import ./water/chemistry { full_stream }
 
 // Both are fractions of what one sinkhole takes in.
@@ -27,4 +28,15 @@ pub fn follow(edit streams: [Stream], cave: Cave) {
     stream.water += water
     stream.acid += water * F32(current.acid) / F32(current.water)
   }
+}
+
+pub fn at_springs(streams: [Stream], cave: Cave) -> Stream {
+  var total = Stream {}
+  for k, joint in cave.network.joints {
+    if not is_on_cliff(joint.b) { continue }
+    total.water += streams[k].water
+    total.acid += streams[k].acid
+  }
+
+  total
 }

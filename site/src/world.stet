@@ -25,7 +25,7 @@ pub type World {
   pub readonly cave: Cave,
   pub readonly streams: List<Stream>,
   pub readonly funnels: List<Funnel> = [],
-  pub readonly motes: Motes = Motes.new(),
+  pub readonly motes: Motes,
   pub readonly party: Party = Party.new(),
   pub readonly story: Story = Story.new(),
   pub readonly time: F64 = 0.0,
@@ -38,9 +38,12 @@ pub fn World.new(seed: u16) -> World {
   young.open_sinkhole(young.junction_under(25))
   young.open_sinkhole(young.junction_under(90))
 
-  // The first few steps only fill the cracks, and aren't worth watching.
+  // The first screen should already have water in its cracks, and motes in the water.
   for _ in 0..20 { young.step() }
-  World { streams: List.filled(young.network.joints.size, Stream {}), cave: young }
+  var specks = Motes.new()
+  specks.learn_ways(young)
+  for _ in 0..60 { specks.advance(young, 0.1) }
+  World { streams: List.filled(young.network.joints.size, Stream {}), motes: specks, cave: young }
 }
 
 // `pace` speeds up or stops the dissolving. Whatever else moves keeps its own time.

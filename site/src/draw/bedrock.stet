@@ -43,13 +43,13 @@ pub fn Spot.color(self, stage: Stage) -> Rgb {
 // Runs of beds are buff or gray, and each has its own shade and fine layers.
 fn Spot.limestone(self, stage: Stage) -> Rgb {
   grain = stage.strata.grain
-  hue = smoothstep(0.2, 0.8, noise(vec2(@bed * 0.35, grain)))
-  shade = mix(0.72, 1.2, noise(vec2(@bed * 3, grain + 5))) * mix(0.88, 1.08, @rise)
+  hue = smoothstep(0.2, 0.8, noise(vec2(@bed * 0.55, grain)))
+  shade = mix(0.66, 1.28, noise(vec2(@bed * 3, grain + 5))) * mix(0.82, 1.1, @rise)
   layers = noise(@flat * vec2(0.12, 2.6)) - 0.5
   stains = mottle(@flat * vec2(0.12, 0.3)) - 0.5
   grit =
     (noise(@flat * 3.5) - 0.5) * stage.detail(0.5) + (noise(@flat * 13) - 0.5) * stage.detail(0.12)
-  rgb(0.2, 0.135, 0.075).mix(rgb(0.125, 0.115, 0.1), hue)
+  rgb(0.22, 0.145, 0.075).mix(rgb(0.15, 0.115, 0.085), hue)
     * (shade * (1 + layers * 0.22 + stains * 0.5 + grit * 0.2 + @fossil(stage)))
 }
 
@@ -61,7 +61,7 @@ fn Spot.fossil(self, stage: Stage) -> F32 {
   offset = vec2(@flat.x - cell.x * 4 - 2, (@rise - 0.5) * bed_thickness) / (0.45 + luck.y * 0.45)
   turn = offset.y.atan2(offset.x) / F32(tau) + luck.y
   whorl = ln(offset.length() + 0.01) * 1.6 - turn
-  shell = smoothstep(0.3, 0.1, fract(whorl)) + smoothstep(0.3, 0.1, fract(turn * 18)) * 0.5
+  shell = smoothstep(0.7, 0.9, fract(whorl)) + smoothstep(0.3, 0.1, fract(turn * 18)) * 0.5
   if floor(whorl) + turn < -0.5 { (shell * 0.7 - 0.1) * stage.detail(0.35) } else { 0 }
 }
 

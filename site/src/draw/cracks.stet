@@ -29,7 +29,7 @@ pub fn Crack.color_at(self, at: Vec2, hollows: Texture, stage: Stage) -> Rgba {
     * smoothstep(0.35, 0.15, Hollow.at(at, hollows, stage).recess)
 
   // Flows differ by a factor of a million, so brightness follows their logarithm.
-  wetness = saturate(1 + ln(@stream + 1e-9) / 12)
-  light = water_color(@acidity) * (wetness.powi(3) * 1.6 * line)
+  wetness = saturate(1 + ln(@stream + 1e-9) / 14)
+  light = water_color(@acidity) * (min(wetness.powi(3) * 3, 1.1) * line)
   light.with_alpha(line * saturate(0.25 + @width / stage.pixel * 0.6))
 }

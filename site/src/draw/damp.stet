@@ -27,7 +27,7 @@ pub fn tint(at: Vec2, spot: Spot, depths: Grid<F32>, stage: Stage) -> Rgb {
   column = (at.x - west_edge) / (cliff_x(at.y) - west_edge) * (column_count - 1)
   uv = (vec2(column, spot.bed + spot.rise) + 0.5) / vec2(column_count, bed_count + 1)
   depth = depths.sample(uv, mix)
-  wet = rgb(0.48, 0.82, 1.45) + rgb(0.05, 0.3, 0.7) * exp(depth.abs() / -2.5)
+  wet = rgb(0.3, 0.72, 1.6) + rgb(0.05, 0.3, 0.8) * exp(depth.abs() / -2.5)
   is_limestone = stage.cover(min(spot.flat.y, -spot.inside_shale(stage)))
   white.mix(wet, smoothstep(-0.2 - stage.pixel, 0.5, depth) * is_limestone)
 }

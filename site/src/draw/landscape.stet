@@ -43,7 +43,7 @@ fn cut_face(at: Vec2, spot: Spot, light: Rgb, hollows: Texture, stage: Stage) ->
 // The light dies away with depth, and catches the rock's edges.
 fn daylight(at: Vec2, from_edge: F32, stage: Stage) -> Rgb {
   is_in_the_open = smoothstep(170, 200, at.x) * smoothstep(-4, 4, at.y - stage.river)
-  rgb(0.3, 0.33, 0.45).mix(rgb(0.7, 0.62, 0.6), smoothstep(0, 115, at.y))
+  rgb(0.36, 0.36, 0.42).mix(rgb(0.72, 0.65, 0.62), smoothstep(0, 115, at.y))
     + rgb(1.4, 0.8, 0.4) * (exp(from_edge.abs() / -2.5) * is_in_the_open)
 }
 

@@ -5,6 +5,7 @@ import graphics { Frame, RenderPass, Texture }
 import shading { black, transparent, vec2 }
 import ../camera { Camera }
 import ../lamp { Lamp }
+import ../streams
 import ../world { World }
 import ./cracks
 import ./damp
@@ -28,6 +29,7 @@ pub fn draw(world: World, camera: Camera, lamp: Lamp, canvas: HTMLCanvasElement)
     strata: world.cave.network.strata,
     lamp,
     river: F32(world.cave.boundary.river),
+    springs: streams.at_springs(world.streams, world.cave),
     stands: world.stands(),
     sinkholes: ground.sinkholes_of(world),
   }

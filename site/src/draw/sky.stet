@@ -40,13 +40,15 @@ fn crest(x: F32, nearness: F32, stage: Stage) -> F32 {
   height = mix(112, 97, nearness) + towers
   gorge_x = 226 + (noise(vec2(nearness * 12, 3)) - 0.5) * 30
   gorge_floor = mix(108, stage.river - 3, nearness.pow(1.5))
-  min(height, gorge_floor + (x - gorge_x).abs() * mix(0.5, 2, nearness) + (towers - 8) * 0.5)
+  crags = mottle(vec2(x * 0.16, nearness * 50)) * 16 * nearness
+  side = ((x - gorge_x).powi(2) + 16).sqrt() * mix(0.5, 2, nearness)
+  min(height, gorge_floor + side + (towers - 8) * 0.5 + crags - 16 * nearness)
 }
 
 // Mist gathers below each crest.
 fn hillside(at: Vec2, nearness: F32, below_crest: F32, stage: Stage) -> Rgb {
-  haze = glow(vec2(at.x, 122)) * mix(0.3, 0.75, smoothstep(10, 110, at.y)) + rgb(0.02, 0.04, 0.06)
-  forest = rgb(0.006, 0.024, 0.03)
+  haze = glow(vec2(at.x, 130)) * mix(0.12, 0.85, smoothstep(30, 115, at.y)) + rgb(0.03, 0.065, 0.1)
+  forest = rgb(0.006, 0.026, 0.034)
   mist = smoothstep(0, 30, below_crest) * noise(vec2(at.x * 0.03 + stage.time * 0.03, at.y * 0.1))
   haze.mix(forest, mix(0.25, 0.94, nearness) - mist * 0.16)
 }

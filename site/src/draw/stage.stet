@@ -3,11 +3,12 @@ import shading { Camera2d, Rgb, Vec2, fract, noise, rgb, saturate, smoothstep, v
 import ../lamp { Lamp }
 import ../land/strata { Strata }
 import ../land/terraces { Stands }
+import ../streams { Stream }
 
 // `throat` is where a sinkhole meets the rock, and `pond` is the height of the water in it.
 pub data Sinkhole { throat: Vec2 = Vec2.zero(), depth: F32 = 0, pond: F32 = 0 }
 
-// `pixel` is the width of one pixel in meters.
+// `pixel` is the width of one pixel in meters, and `springs` is all that's reaching the river.
 pub data Stage {
   view: Camera2d,
   pixel: F32,
@@ -15,6 +16,7 @@ pub data Stage {
   strata: Strata,
   lamp: Lamp,
   river: F32,
+  springs: Stream,
   stands: Stands,
   sinkholes: [Sinkhole; 8],
 }

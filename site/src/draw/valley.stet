@@ -1,8 +1,9 @@
 // The river, and the gravel that fills its valley.
 import shading { Rgb, Vec2, direction, exp, floor, mix, noise, rgb, sin, smoothstep, vec2 }
+import ../land/strata { cliff_x }
 import ../land/terraces { valley_floor }
 import ./ground { turf }
-import ./stage { Stage, scatter }
+import ./stage { Stage, scatter, water_color }
 
 pub fn paint(behind: Rgb, at: Vec2, stage: Stage) -> Rgb {
   in_gravel = valley_floor(at.x, stage.river, stage.stands) - at.y
@@ -32,8 +33,12 @@ fn river_surface(x: F32, stage: Stage) -> F32 {
   stage.river + sin(x * 0.9 - stage.time * 2) * 0.1 + sin(x * 2.1 + stage.time * 2.7) * 0.05
 }
 
+// The springs send a plume of their own color out into the river.
 fn river(at: Vec2, stage: Stage) -> Rgb {
   depth = max(river_surface(at.x, stage) - at.y, 0)
   ripples = noise(vec2(at.x * 0.25 - stage.time * 0.5, at.y * 2.2)).powi(3)
-  rgb(0.02, 0.2, 0.36) * (exp(depth / -4) + ripples * 0.6) + rgb(0.7, 0.75, 0.7) * exp(depth / -0.2)
+  swirl = noise(vec2(at.x * 0.3 - stage.time * 1.5, at.y * 0.9))
+  plume = smoothstep(8 + swirl * 14, 0, at.x - cliff_x(at.y)) * min(stage.springs.water, 1)
+  body = rgb(0.015, 0.13, 0.27).mix(water_color(stage.springs.acidity()) * 0.3, plume)
+  body * (0.15 + exp(depth / -4) + ripples * 0.7) + rgb(0.6, 0.55, 0.45) * exp(depth / -0.2)
 }
