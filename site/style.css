@@ -14,9 +14,16 @@ canvas.valley { cursor: s-resize; }
 header, footer, .labels, [role="alert"] { position: fixed; pointer-events: none; text-shadow: 0 1px 6px #000a; }
 [role="alert"] { inset: 45% 1rem auto; text-align: center; }
 
-header { inset: 0.9rem 1.4rem auto; max-width: 50rem; }
+header { inset: 0.9rem 1.4rem auto;  }
 h1 { margin: 0; font-size: 1.7rem; font-weight: 500; letter-spacing: 0.01em; }
 header p { margin: 0.15rem 0 0; font-size: 1.05rem; color: #e4dfdc; }
+
+.key { display: flex; flex-wrap: wrap; gap: 0 1rem; margin: 0.3rem 0 0; padding: 0; list-style: none; font-size: 0.8rem; color: #d5cfd2; }
+.key i { display: inline-block; width: 0.65rem; height: 0.65rem; margin-inline-end: 0.35rem; border-radius: 2px; box-shadow: 0 0 0 1px #fff5; }
+.key .acidity { width: 3rem; margin-inline: 0.35rem; background: linear-gradient(90deg, #3fe0ae, #19b4d6, #2c6be0); }
+.key .dry { background: #7a5d40; }
+.key .soaked { background: #31455c; }
+.key .shale { background: #502c29; }
 
 footer {
   inset: auto 0 0; padding: 1.2rem 1.4rem 0.6rem;
@@ -26,15 +33,6 @@ footer {
 .totals { display: flex; flex-wrap: wrap; gap: 0.2rem 1.6rem; margin: 0; }
 .totals dt { font-size: 0.75rem; color: #b3a79f; }
 .totals dd { margin: 0; font-variant-numeric: tabular-nums; }
-.key i {
-  display: inline-block; width: 3.5rem; height: 0.4rem; margin: 0.1rem 0.4rem; border-radius: 1rem;
-  background: linear-gradient(90deg, #3fe0ae, #19b4d6, #2c6be0);
-}
-
-.key b { display: inline-block; width: 0.7rem; height: 0.7rem; margin-inline: 0.6rem 0.25rem; border-radius: 2px; }
-.key .dry { margin-inline-start: 0; background: #7a5d40; }
-.key .soaked { background: #41505f; }
-.key .shale { background: #502c29; }
 
 .controls { display: flex; flex-wrap: wrap; gap: 0.4rem 0.6rem; align-items: center; pointer-events: auto; text-shadow: none; }
 .controls label { margin-inline-end: 0.6rem; font-size: 0.9rem; }
@@ -44,7 +42,7 @@ footer {
 .labels { inset: 0; overflow: hidden; }
 .labels > span { position: absolute; white-space: nowrap; font-size: 0.85rem; }
 .level { translate: 0 -50%; font-family: var(--font-heading); font-style: italic; color: #e9d6b4; }
-.handle {
+.hint {
   translate: -50% -50%; display: flex; align-items: center; gap: 0.3rem;
   padding: 0.2rem 0.7rem 0.2rem 0.5rem; border-radius: 1rem; color: #cfe9f5; background: #0d2233c0;
 }
@@ -66,3 +64,35 @@ footer {
 .water { fill: #18a8a4; }
 .caver { fill: #d9cdbf; }
 .caver path { fill: none; stroke: #d9cdbf; stroke-width: 0.17; stroke-linecap: round; stroke-linejoin: round; }
+
+/* The heading leaves room for the notebook, or in a narrow window gives way to it. */
+@media (min-width: 1001px) {
+  header { max-width: calc(100vw - 29rem); }
+}
+@media (max-width: 1000px) {
+  main:has(.notebook) header { opacity: 0; }
+}
+
+/* On a phone, the words give way to the picture. */
+@media (max-width: 700px), (max-height: 520px) {
+  :root { --font-size: 12px; }
+  header { inset: 0.5rem 0.8rem auto; }
+  h1 { font-size: 1.3rem; }
+  header p { font-size: 0.85rem; }
+  footer { padding: 0.6rem 0.8rem 0.4rem; gap: 0.3rem 1rem; }
+  .totals { gap: 0 1rem; font-size: 0.8rem; }
+  .zoom { display: none; }
+  .labels > span { font-size: 0.65rem; }
+  .notebook { inset: 0.4rem 0.4rem auto auto; width: min(21rem, 100vw - 0.8rem); }
+  .notebook svg { width: 6rem; height: 6rem; }
+  .notebook h2 { font-size: 1rem; }
+  .notebook p { font-size: 0.75rem; }
+}
+@media (max-height: 520px) {
+  .key { display: none; }
+  .totals dt, .totals dd { display: inline; margin-inline-end: 0.3rem; }
+}
+@media (max-width: 700px) {
+  .level { translate: -55% -50%; }
+  .handle { translate: -65% 0; }
+}

@@ -165,10 +165,12 @@ test "a click on the ground opens a sinkhole that fills with rain, and another p
   cave = twin_after(0.0).cave
   in_soil = cave.network.junctions[cave.junction_under(150)] + vec2(0, 3)
 
+  expect tab.is_visible("Click the ground for a sinkhole")
   click_at(tab, in_soil)
   wait(2s)
   draw(tab)
   expect wateriness(color_at(tab, in_soil)) > 40
+  expect not tab.is_visible("Click the ground for a sinkhole")
 
   click_at(tab, in_soil)
   wait(2s)
@@ -302,8 +304,7 @@ test "the totals count the years, the passage, the rock and the acid" {
   set_time_limit(2m)
   tab = open_world()
   wait(30s)
-  [years, passage, rock, acid, ..] =
-    tab.texts(css(".totals dd")) else panic("there are four figures")
+  [years, passage, rock, acid] = tab.texts(css(".totals dd")) else panic("there are four figures")
   expect years is "17,500" | "18,000"
   expect 200 < figure(passage) < 600
   expect acid == "{rock} worth"
@@ -318,6 +319,7 @@ test "left alone, the river cuts down and the cave gains a level" {
   expect tab.texts(css(".level")).is_empty()
   wait(20s)
   expect tab.texts(css(".level")) == ["Level 1", "Level 2"]
+  expect tab.is_visible("Point the lamp into a passage, and scroll to zoom")
 }
 
 test "a river that's been held back waits to be lowered" {
@@ -351,6 +353,38 @@ test "Pause stops the years, and New rock starts them again" {
 
 fn figure(text: Str) -> Int {
   text.cut(' ').0.replace(",", "").to_int() else panic("not a number")
+}
+
+test "on a phone, the controls fit, the sky reaches the top, and a finger can drag the river" {
+  set_time_limit(2m)
+  tab = open_world()
+  tab.resize(408, 800)
+  wait(1s)
+  controls = tab.bounding_box(css(".controls"))
+  expect controls.x + controls.width <= 408.0 and controls.y > 520.0
+
+  draw(tab)
+  expect tab.color_at(css("canvas"), 200.0, 10.0).b > 40
+
+  // The slice is drawn at one and a half pixels to the meter.
+  before = tab.bounding_box(css(".handle")).y
+  tab.finger_down(css("canvas"), 360.0, 380.0)
+  tab.finger_move(css("canvas"), 360.0, 410.0)
+  tab.finger_up()
+  wait(2s)
+  expect (tab.bounding_box(css(".handle")).y - before - 30.0).abs() < 1.0
+}
+
+test "the cave survives the loss of the GPU" {
+  set_time_limit(2m)
+  tab = open_world()
+  wait(5s)
+  years = figure(tab.texts(css(".totals dd"))[0])
+  tab.lose_gpu()
+  wait(10s)
+  draw(tab)
+  expect figure(tab.texts(css(".totals dd"))[0]) > years + 1000
+  expect wateriness(color_at(tab, vec2(230, 78))) > 60
 }
 
 test "without a GPU, the page says so" {

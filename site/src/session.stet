@@ -31,6 +31,10 @@ pub var survey: Survey? = none
 pub var report = Report {}
 pub var region = Region.sky
 
+// These say which hints are no longer needed.
+pub var has_tapped_ground = false
+pub var has_surveyed = false
+
 var requests: List<Request> = []
 var pointers = gestures.Pointers.new()
 
@@ -107,16 +111,24 @@ pub fn zoom_by(scale: F64) {
 // Moves the world on by one frame, in a window of this size.
 pub fn run_frame(edit world: World, window: Vec2, seconds: F64) {
   @camera.window = window
-  for request in replace(edit @requests, []) { world.obey(request) }
+  for request in replace(edit @requests, []) {
+    world.obey(request)
+    if request is :tap(place) and region_at(place, world) == :plateau { @has_tapped_ground = true }
+  }
+
   if @is_river_wild and @pace != :paused and world.is_at_rest() { world.obey(:deepen_valley) }
   world.advance(seconds, pace: @pace.factor)
   @report = Report.new(world)
+  follow_pointer(world, seconds)
+}
 
+fn follow_pointer(world: World, seconds: F64) {
   place = @pointer.map(pixel => @camera.place_at(pixel))
   @region = if place is some(seen) { region_at(seen, world) } else { :sky }
   underground = if @region == :rock { place } else { none }
   @lamp.follow(underground, F32(seconds))
   @survey = if underground is some(lit) { Survey.near(lit, world.cave) } else { none }
+  if @survey is not none { @has_surveyed = true }
 }
 
 fn region_at(place: Vec2, world: World) -> Region {

@@ -42,7 +42,7 @@ pub fn paint(behind: Rgb, at: Vec2, from_cliff: F32, stage: Stage) -> Rgb {
   in_funnel = stage.cover(depth + surface.sunk) * smoothstep(0, 0.3, surface.sunk)
   pond_depth = surface.pond - at.y + sin(at.x * 3 + stage.time * 4) * 0.05
   behind
-      .mix(turf(at) * (0.06 + 0.3 * exp((depth + surface.sunk) / -1.5)), in_funnel)
+      .mix(turf(at) * (0.06 + 0.3 * exp(max(depth + surface.sunk, 0) / -1.5)), in_funnel)
       .mix(
         water_color(1) * (0.12 + 0.6 * exp(pond_depth.abs() / -0.4)),
         stage.cover(pond_depth) * in_funnel,

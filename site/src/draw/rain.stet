@@ -5,7 +5,7 @@ import ./stage { Stage, scatter }
 // How much light the drops add here.
 pub fn streaks(at: Vec2, stage: Stage) -> F32 {
   // The shower thins out toward the valley.
-  heaviness = smoothstep(215, 150, at.x) * smoothstep(175, 135, at.y)
+  heaviness = smoothstep(215, 150, at.x) * smoothstep(260, 135, at.y)
   (sheet(at, 1.1, 42, stage) + sheet(at, 0.7, 28, stage) * 0.5) * heaviness
 }
 

@@ -5,7 +5,17 @@ pub view Heading() {
   <header>
     <h1>"Caves Along the Joints"</h1>
     <p role="status">{session.report.chapter.caption}</p>
+    <Key/>
   </header>
+}
+
+view Key() {
+  <ul class="key" aria-label="Key">
+    <li>"acid water"<i class="acidity"></i>"spent"</li>
+    <li><i class="dry"></i>"dry limestone"</li>
+    <li><i class="soaked"></i>"waterlogged"</li>
+    <li><i class="shale"></i>"shale, which won’t dissolve"</li>
+  </ul>
 }
 
 pub view Totals() {
@@ -16,12 +26,5 @@ pub view Totals() {
     <div><dt>"Passage"</dt><dd>"{@report.passage_length.with_commas()} m"</dd></div>
     <div><dt>"Rock removed"</dt><dd>"{@report.rock_removed.with_commas()} m³"</dd></div>
     <div><dt>"Acid spent"</dt><dd>"{@report.acid_spent.with_commas()} m³ worth"</dd></div>
-    <div class="key"><dt>"Water"</dt><dd>"acid"<i></i>"spent"</dd></div>
-    <div class="key">
-      <dt>"Rock"</dt>
-      <dd>
-        <b class="dry"></b>"dry"<b class="soaked"></b>"waterlogged"<b class="shale"></b>"shale"
-      </dd>
-    </div>
   </dl>
 }
