@@ -65,11 +65,14 @@ view Page() {
       tabindex="0"
       on.keydown={session.press_key(event)}
     ></canvas>
-    <Labels/>
-    <Heading/>
-    if session.survey is some(survey) { <Notebook survey={survey}/> }
-    <ZoomButtons/>
-    <footer><Totals/><Controls/></footer>
-    if @has_gpu == false { <p role="alert">"This page needs WebGPU."</p> }
+    if @has_gpu == false { <p role="alert">"This page needs WebGPU."</p> } else { <Overlay/> }
   </main>
+}
+
+view Overlay() {
+  <Labels/>
+  <Heading/>
+  if session.survey is some(survey) { <Notebook survey={survey}/> }
+  <ZoomButtons/>
+  <footer><Totals/><Controls/></footer>
 }

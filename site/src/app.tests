@@ -1,6 +1,7 @@
 import shading { Vec2 }
 import test_tabs { css, open_tab, role, wait }
 import ./draw/waterfalls
+import ./land/strata { Lens, Strata }
 import ./looking {
   best_near, brightness, click_at, color_at, drag, draw, greenness, open_world, point_at,
   wateriness,
@@ -36,25 +37,28 @@ fn main_canyon(twin: World) -> Size {
   })
 }
 
+// A place on a lens's center line, part of the way along it.
+fn in_lens(layers: Strata, lens: Lens, part: F32) -> Vec2 {
+  x = lens.from + (lens.to - lens.from) * part
+  vec2(x, (layers.plane_height(F32(lens.bed), x) + layers.plane_height(F32(lens.bed + 1), x)) / 2)
+}
+
 test "the first screen has sky, soil, limestone, shale, gravel and a river" {
   set_time_limit(2m)
   tab = open_world()
   wait(1s)
   draw(tab)
-  strata = twin_after(0.0).cave.network.strata
+  layers = Strata.new(session.first_seed)
 
   sky = color_at(tab, vec2(60, 135))
   expect sky.b > sky.r + 10
   expect brightness(color_at(tab, vec2(226, 124))) > 170
-  soil = color_at(tab, vec2(150, strata.ground_height(150) - 3))
+  soil = color_at(tab, vec2(150, layers.ground_height(150) - 3))
   expect soil.r > soil.g > soil.b and brightness(soil) < 60
 
-  for lens in strata.lenses {
-    x = (lens.from + lens.to) / 2
-    (bottom, top) =
-      (strata.plane_height(F32(lens.bed), x), strata.plane_height(F32(lens.bed + 1), x))
-    (shale, limestone) =
-      (color_at(tab, vec2(x, (bottom + top) / 2)), color_at(tab, vec2(x, bottom - 4.5)))
+  for lens in layers.lenses {
+    middle = in_lens(layers, lens, 0.5)
+    (shale, limestone) = (color_at(tab, middle), color_at(tab, middle - vec2(0, 6)))
     expect shale.r > shale.g + 10 and shale.g < limestone.g - 15
   }
 
@@ -67,8 +71,8 @@ test "rain falls on the plateau, where trees stand dark against the sky" {
   tab = open_world()
   wait(1s)
   draw(tab)
-  strata = twin_after(0.0).cave.network.strata
-  crowns = List.filled_by(30, k => vec2(F32(k) + 40, strata.ground_height(F32(k) + 40) + 4))
+  layers = Strata.new(session.first_seed)
+  crowns = List.filled_by(30, k => vec2(F32(k) + 40, layers.ground_height(F32(k) + 40) + 4))
   expect crowns.count(
     place => greenness(color_at(tab, place)) > 0 and brightness(color_at(tab, place)) < 50
   ) > 5
@@ -320,6 +324,16 @@ test "left alone, the river cuts down and the cave gains a level" {
   wait(20s)
   expect tab.texts(css(".level")) == ["Level 1", "Level 2"]
   expect tab.is_visible("Point the lamp into a passage, and scroll to zoom")
+
+  // Passages now run right along the shale, and haven't taken any of it.
+  draw(tab)
+  layers = Strata.new(session.first_seed)
+  for lens in layers.lenses {
+    for k in 1..8 {
+      shale = color_at(tab, in_lens(layers, lens, F32(k) / 8))
+      expect brightness(shale) > 30 and shale.r > shale.b
+    }
+  }
 }
 
 test "a river that's been held back waits to be lowered" {
@@ -389,5 +403,5 @@ test "the cave survives the loss of the GPU" {
 
 test "without a GPU, the page says so" {
   tab = open_tab("/")
-  expect tab.is_visible("This page needs WebGPU.")
+  expect tab.is_visible("This page needs WebGPU.") and not tab.is_visible("Pause")
 }

@@ -60,3 +60,15 @@ test "an added sinkhole goes where there's the most room" {
   world.obey(:add_sinkhole)
   expect sinkhole_places(world) is [_, _, _, x] and 120 < x < 145
 }
+
+test "left to a wild river, other rocks end up with four levels too" {
+  set_time_limit(3m)
+  var world = World.new(each(100, 104))
+  while world.story.chapter(world.cave) != :finished and world.time < 240.0 {
+    if world.is_at_rest() { world.obey(:deepen_valley) }
+    world.advance(0.25)
+  }
+
+  expect world.story.chapter(world.cave) == :finished
+  expect world.story.levels == [80.0, 58.0, 36.0, 14.0]
+}

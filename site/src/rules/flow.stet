@@ -90,7 +90,7 @@ pub fn pour(
   flow
 }
 
-// Sends on all that's waiting at one junction.
+// Sends on all that's waiting at one junction. Its claims are the pieces that `pour`'s are made of.
 fn Flow.drain(edit self, fork: Fork, edit rock: Rock, bite_of: pure fn(Current) -> Bite) {
   spec earlier = old @currents
 
