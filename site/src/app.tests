@@ -116,6 +116,8 @@ test "a flooded tube is full of water, and a canyon is dark with a stream on its
   })
 
   expect wateriness(color_at(tab, middle_of(twin, tube))) > 60
+  near_floor = middle_of(twin, tube) - vec2(0, F32(shapes[tube].radius) * 0.75)
+  expect best_near(tab, near_floor - vec2(0, 0.5), color => color.g) > 110
   expect wateriness(color_at(tab, middle_of(twin, tube) - vec2(0, 1))) > 60
   expect wateriness(color_at(tab, middle_of(twin, tube) - vec2(0, 9))) < 25
 
@@ -251,6 +253,8 @@ test "the notebook describes the passage at the lamp, until the water leaves it 
   point_at(tab, middle_of(twin, tube))
   wait(250ms)
   expect tab.texts(css(".notebook h2")) == ["Tube"]
+  drawn_radius = tab.attribute(css("#passage circle"), "r")?.to_float() else 0.0
+  expect (drawn_radius - twin.cave.channels.joints[tube].shape.radius).abs() < 0.2
   expect not tab.has_text(css(".condition"), "Abandoned")
 
   wait(12s)
