@@ -207,7 +207,8 @@ test "dragging the river down drains the tube, and leaves a terrace and a waterf
   spring = waterfalls.of(twin).max_by(fall => fall.foot.x + fall.stream) else panic("no waterfall")
   expect spring.foot.y == 55 and best_near(tab, spring.foot + vec2(-0.3, 2), wateriness) > 30
   tube = joint_with_most(twin, k => twin.cave.channels.joints[k].shape.radius)
-  roof = color_at(tab, middle_of(twin, tube) + vec2(0, 1))
+  radius = F32(twin.cave.channels.joints[tube].shape.radius)
+  roof = color_at(tab, middle_of(twin, tube) + vec2(0, radius * 0.7))
 
   // The stream on its floor casts a faint glow, but nothing like the color of water.
   expect brightness(roof) < 45 and wateriness(roof) < 40

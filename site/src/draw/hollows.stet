@@ -69,7 +69,10 @@ pub fn Hollow.color(self, at: Vec2, rock: Rgb, lamp: Rgb, map: Texture, stage: S
   from_water = water_color(@acidity) * (smoothstep(-margin, 0, @underwater).powi(2) * 0.5)
 
   facing = lamplight.facing(Vec3.of(at, -@recess), normal, stage)
-  lit = rock.mix(calcite, 0.3) * lamp
+
+  // The lip of the cut stays in shadow, which outlines a passage however brightly it's lit.
+  beyond_lip = 0.15 + 0.85 * smoothstep(0, 0.25, @inside)
+  lit = rock.mix(calcite, 0.3) * lamp * beyond_lip
     * (facing * (1.5 + facing * 5) * mix(0.25, 1, normal.z) + glint(at, stage) * 30)
   (rock * (gloom + from_water) + lit).mix(
     @water(at, normal, stage) + lit * rgb(0.15, 0.5, 0.7),
