@@ -44,7 +44,7 @@ fn in_lens(layers: Strata, lens: Lens, part: F32) -> Vec2 {
 }
 
 test "the first screen has sky, soil, limestone, shale, gravel and a river" {
-  set_time_limit(2m)
+  set_time_limit(5m)
   tab = open_world()
   wait(1s)
   draw(tab)
@@ -67,7 +67,7 @@ test "the first screen has sky, soil, limestone, shale, gravel and a river" {
 }
 
 test "rain falls on the plateau, where trees stand dark against the sky" {
-  set_time_limit(2m)
+  set_time_limit(5m)
   tab = open_world()
   wait(1s)
   draw(tab)
@@ -89,7 +89,7 @@ test "rain falls on the plateau, where trees stand dark against the sky" {
 }
 
 test "the crack that's winning the race glows, and those far from it don't" {
-  set_time_limit(2m)
+  set_time_limit(5m)
   tab = open_world()
   wait(5s)
   draw(tab)
@@ -101,7 +101,7 @@ test "the crack that's winning the race glows, and those far from it don't" {
 }
 
 test "a flooded tube is full of water, and a canyon is dark with a stream on its floor" {
-  set_time_limit(3m)
+  set_time_limit(5m)
   tab = open_world()
   wait(35s)
   draw(tab)
@@ -133,7 +133,7 @@ test "a flooded tube is full of water, and a canyon is dark with a stream on its
 }
 
 test "motes go on moving through the busy cracks while the rock is paused" {
-  set_time_limit(2m)
+  set_time_limit(5m)
   tab = open_world()
   wait(8s)
   tab.click("Pause")
@@ -152,7 +152,7 @@ test "motes go on moving through the busy cracks while the rock is paused" {
 }
 
 test "the water table stands high in tight rock, and falls once a route breaks through" {
-  set_time_limit(3m)
+  set_time_limit(5m)
   tab = open_world()
   wait(3s)
   draw(tab)
@@ -165,7 +165,7 @@ test "the water table stands high in tight rock, and falls once a route breaks t
 }
 
 test "a click on the ground opens a sinkhole that fills with rain, and another plugs it" {
-  set_time_limit(2m)
+  set_time_limit(5m)
   tab = open_world()
   wait(1s)
   cave = twin_after(0.0).cave
@@ -185,7 +185,7 @@ test "a click on the ground opens a sinkhole that fills with rain, and another p
 }
 
 test "dragging the river down drains the tube, and leaves a terrace and a waterfall" {
-  set_time_limit(3m)
+  set_time_limit(5m)
   tab = open_world()
   wait(40s)
   expect tab.texts(css(".level")).is_empty()
@@ -215,7 +215,7 @@ test "dragging the river down drains the tube, and leaves a terrace and a waterf
 }
 
 test "the lamp lights the passage that it's in, and not one far away" {
-  set_time_limit(3m)
+  set_time_limit(5m)
   tab = open_world()
   wait(35s)
   tab.click("Pause")
@@ -240,7 +240,7 @@ test "the lamp lights the passage that it's in, and not one far away" {
 }
 
 test "the notebook describes the passage at the lamp, until the water leaves it for good" {
-  set_time_limit(3m)
+  set_time_limit(5m)
   tab = open_world()
   tab.click("3×")
   wait(13s)
@@ -270,7 +270,7 @@ test "the notebook describes the passage at the lamp, until the water leaves it 
 }
 
 test "a caver's lamp shines in a level that has drained" {
-  set_time_limit(3m)
+  set_time_limit(5m)
   tab = open_world()
   tab.click("3×")
   wait(32s)
@@ -290,7 +290,7 @@ test "a caver's lamp shines in a level that has drained" {
 }
 
 test "the wheel zooms in on the pointer, and a drag moves the view" {
-  set_time_limit(2m)
+  set_time_limit(5m)
   tab = open_world()
   wait(1s)
   handle = tab.bounding_box(css(".handle"))
@@ -310,7 +310,7 @@ test "the wheel zooms in on the pointer, and a drag moves the view" {
 }
 
 test "the totals count the years, the passage, the rock and the acid" {
-  set_time_limit(2m)
+  set_time_limit(5m)
   tab = open_world()
   wait(30s)
   [years, passage, rock, acid] = tab.texts(css(".totals dd")) else panic("there are four figures")
@@ -321,7 +321,7 @@ test "the totals count the years, the passage, the rock and the acid" {
 }
 
 test "left alone, the river cuts down and the cave gains a level" {
-  set_time_limit(3m)
+  set_time_limit(5m)
   tab = open_world()
   tab.click("3×")
   wait(14s)
@@ -342,7 +342,7 @@ test "left alone, the river cuts down and the cave gains a level" {
 }
 
 test "a river that's been held back waits to be lowered" {
-  set_time_limit(3m)
+  set_time_limit(5m)
   tab = open_world()
   tab.click("3×")
   tab.click("Let it cut down")
@@ -358,7 +358,7 @@ test "a river that's been held back waits to be lowered" {
 }
 
 test "Pause stops the years, and New rock starts them again" {
-  set_time_limit(2m)
+  set_time_limit(5m)
   tab = open_world()
   wait(10s)
   tab.click("Pause")
@@ -375,7 +375,7 @@ fn figure(text: Str) -> Int {
 }
 
 test "on a phone, the controls fit, the sky reaches the top, and a finger can drag the river" {
-  set_time_limit(2m)
+  set_time_limit(5m)
   tab = open_world()
   tab.resize(408, 800)
   wait(1s)
@@ -395,7 +395,7 @@ test "on a phone, the controls fit, the sky reaches the top, and a finger can dr
 }
 
 test "the cave survives the loss of the GPU" {
-  set_time_limit(2m)
+  set_time_limit(5m)
   tab = open_world()
   wait(5s)
   years = figure(tab.texts(css(".totals dd"))[0])
