@@ -46,10 +46,11 @@ footer {
   translate: -50% -50%; display: flex; align-items: center; gap: 0.3rem;
   padding: 0.2rem 0.7rem 0.2rem 0.5rem; border-radius: 1rem; color: #cfe9f5; background: #0d2233c0;
 }
+.handle.urgent { background: #17527a; }
 @media (prefers-reduced-motion: no-preference) {
   .handle.urgent { animation: beckon 0.8s ease-in-out infinite alternate; }
 }
-@keyframes beckon { to { transform: translateY(0.45rem); background: #17527a; } }
+@keyframes beckon { to { transform: translateY(0.45rem); } }
 
 .notebook {
   position: fixed; inset: 0.9rem 0.9rem auto auto; width: 25rem; padding: 0.6rem; pointer-events: none;
