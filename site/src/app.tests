@@ -1,7 +1,7 @@
 import shading { Vec2 }
 import test_tabs { css, open_tab, role, wait }
 import ./draw/waterfalls
-import ./land/strata { Lens, Strata }
+import ./land/strata { Strata, in_lens }
 import ./looking {
   best_near, brightness, click_at, color_at, drag, draw, greenness, open_world, point_at,
   wateriness,
@@ -35,12 +35,6 @@ fn main_canyon(twin: World) -> Size {
       0.0
     }
   })
-}
-
-// A place on a lens's center line, part of the way along it.
-fn in_lens(layers: Strata, lens: Lens, part: F32) -> Vec2 {
-  x = lens.from + (lens.to - lens.from) * part
-  vec2(x, (layers.plane_height(F32(lens.bed), x) + layers.plane_height(F32(lens.bed + 1), x)) / 2)
 }
 
 test "the first screen has sky, soil, limestone, shale, gravel and a river" {

@@ -65,7 +65,10 @@ fn nearest_passage(place: Vec2, cave: Cave) -> Size? {
 // Roughly how far outside a passage a place is, which is negative inside it.
 fn gap_to(place: Vec2, cave: Cave, k: Size) -> F32 {
   (joint, form) = (cave.network.joints[k], cave.channels.joints[k].shape)
-  lift = vec2(0, if joint.course == :along { F32(form.floor() + form.height() / 2.0) } else { 0 })
+  lift = vec2(
+    0,
+    if joint.course == :along { F32(form.floor() + form.height() / 2.0) } else { F32(form.center) },
+  )
   (from, to) = (cave.network.junctions[joint.a] + lift, cave.network.junctions[joint.b] + lift)
   distance_to_line(place, from, to) - F32(form.height() / 2.0)
 }

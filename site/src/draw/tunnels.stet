@@ -1,21 +1,26 @@
 // The passages that are wide enough to see into. They're drawn into a map of the hollows, which
 // keeps the greatest value in each channel, so that they merge wherever they meet.
 import shading { Quad, Rgba, Vec2, mix, noise, saturate, smoothstep, sqrt, vec2 }
-import ../land/network { is_on_cliff }
+import ../land/network { Network, is_on_cliff }
+import ../land/shape { Shape }
 import ../lines { distance_to_line, progress_along }
+import ../streams { Stream }
 import ../surfaces { Levels }
 import ../world { World }
 import ./hollows { Hollow, margin }
 import ./stage { wobble }
 
-// `from` and `to` are the ends of the tube's center line.
+// `from` and `to` are the ends of the tube's center line, and the slot's is `slot_lift` above that.
+// `is_shaft_rounded` is for a shaft that has grown up against shale.
 pub data Tunnel {
   from: Vec2,
   to: Vec2,
   is_shaft: Bool,
+  is_shaft_rounded: Bool,
   radius: F32,
   slot_width: F32,
   slot_depth: F32,
+  slot_lift: F32,
   levels: Levels,
   stream: F32,
   acidity: F32,
@@ -24,34 +29,38 @@ pub data Tunnel {
 pub fn of(world: World) -> List<Tunnel> {
   var tunnels = List<Tunnel>()
   for k, channel in world.cave.channels.joints {
-    if channel.width > 0.2 { tunnels.push(Tunnel.new(world, k)) }
+    if channel.width <= 0.2 { continue }
+    levels = surfaces.levels(world.cave, k, world.streams[k].water)
+    tunnels.push(Tunnel.new(world.cave.network, k, channel.shape, levels, world.streams[k]))
   }
 
   tunnels
 }
 
-fn Tunnel.new(world: World, k: Size) -> Tunnel {
-  (joint, shape) = (world.cave.network.joints[k], world.cave.channels.joints[k].shape)
+fn Tunnel.new(network: Network, k: Size, shape: Shape, levels: Levels, stream: Stream) -> Tunnel {
+  joint = network.joints[k]
   lift = vec2(0, F32(shape.center))
 
   // A mouth runs on a little, to get through the cliff's ledges.
   overrun = vec2(if is_on_cliff(joint.b) { 2 } else { 0 }, 0)
   Tunnel {
-    from: world.cave.network.junctions[joint.a] + lift,
-    to: world.cave.network.junctions[joint.b] + lift + overrun,
+    from: network.junctions[joint.a] + lift,
+    to: network.junctions[joint.b] + lift + overrun,
     is_shaft: joint.course == :across,
+    is_shaft_rounded: shape.slot_center != 0.0,
     radius: F32(shape.radius),
     slot_width: F32(shape.slot_width),
     slot_depth: F32(shape.slot_depth),
-    levels: surfaces.levels(world.cave, k, world.streams[k].water),
-    stream: world.streams[k].water,
-    acidity: world.streams[k].acidity(),
+    slot_lift: F32(shape.slot_center - shape.center),
+    levels,
+    stream: stream.water,
+    acidity: stream.acidity(),
   }
 }
 
 pub fn Tunnel.quad(self) -> Quad {
   half_depth = vec2(0, if @is_shaft { 0 } else { @slot_depth / 2 })
-  reach = @radius * 1.2 + @slot_depth / 2 + @slot_width / 2 + margin + 0.5
+  reach = @radius * 1.2 + @slot_depth / 2 + @slot_width / 2 + @slot_lift.abs() + margin + 0.5
   Quad.stroke(@from - half_depth, @to - half_depth, reach)
 }
 
@@ -59,7 +68,7 @@ pub fn Tunnel.map_at(self, at: Vec2) -> Rgba {
   ragged = at + wobble(at)
   off_center = distance_to_line(ragged, @from, @to)
   radius = @radius * (0.82 + noise(at * 0.22) * 0.36)
-  in_slot = if @is_shaft { @inside_shaft(ragged) } else { @inside_canyon(ragged) }
+  in_slot = @inside_slot(ragged)
   inside = max(radius - off_center, in_slot)
 
   // A tube's far wall is round. A slot's is close and flat, with ledges or flutes.
@@ -78,19 +87,25 @@ fn Tunnel.water_level(self, at: Vec2) -> F32 {
   max(mix(@levels.ends.x, @levels.ends.y, progress_along(at, @from, @to)) - past_ends, @levels.pool)
 }
 
-// A canyon is what a thin line would sweep out as it sank from the tube's center to the floor.
+fn Tunnel.inside_slot(self, at: Vec2) -> F32 {
+  lowered = at - vec2(0, @slot_lift)
+  if @is_shaft { @inside_shaft(lowered) } else { @inside_canyon(lowered) }
+}
+
+// A canyon is what a thin line would sweep out as it sank from the slot's start to the floor.
 fn Tunnel.inside_canyon(self, at: Vec2) -> F32 {
   roof = mix(@from.y, @to.y, saturate((at.x - @from.x) / (@to.x - @from.x)))
-  sweep = @radius + @slot_depth - @slot_width / 2
+  sweep = @slot_lift + @radius + @slot_depth - @slot_width / 2
   raised = at + vec2(0, (roof - at.y).clamp(0, max(sweep, 0)))
   @slot_width / 2 - distance_to_line(raised, @from, @to) - smoothstep(0.1, 0, @slot_width) * margin
 }
 
-// A shaft has square shoulders.
+// A shaft has square shoulders, unless shale is in their way.
 fn Tunnel.inside_shaft(self, at: Vec2) -> F32 {
+  rounding = if @is_shaft_rounded { @slot_depth } else { @slot_width }
   down = (@to - @from).normalize_or_zero()
   from_middle = at - @from.mix(@to, 0.5)
-  half_size = vec2(@slot_depth - @slot_width, (@to - @from).length()) / 2
+  half_size = vec2(@slot_depth - rounding, (@to - @from).length()) / 2
   outside = vec2(from_middle.cross(down), from_middle.dot(down)).abs() - half_size
-  @slot_width / 2 - outside.max(Vec2.zero()).length() - min(max(outside.x, outside.y), 0)
+  rounding / 2 - outside.max(Vec2.zero()).length() - min(max(outside.x, outside.y), 0)
 }

@@ -1,6 +1,7 @@
 // The maze of hairline cracks: joints, and the junctions where they meet.
 import random { Rng }
 import shading { Vec2, mix, vec2 }
+import ./clearance { Clearance, Shale }
 import ./strata { Strata, bed_count, cliff_x }
 
 pub const column_count = 72
@@ -10,19 +11,15 @@ pub const west_edge: F32 = -8
 // A joint either parts two beds, or cuts across one.
 pub type Course = along | across
 
-// Whether a joint is inside shale, or has shale just below or above it.
-pub type Shale = clear | inside | below | above
-
-// `opening` is the crack's first width in meters, and `floor_depth` is how far a canyon can cut
-// down from it before it meets rock that won't dissolve.
+// `opening` is the crack's first width in meters.
 pub data Joint {
   a: Size,
   b: Size,
   course: Course,
   length: F64,
   opening: F64,
-  shale: Shale = :clear,
-  floor_depth: F64 = 99.0,
+  is_in_shale: Bool = false,
+  clearance: Clearance = Clearance {},
 }
 
 pub fn Joint.other_end(self, junction: Size) -> Size {
@@ -51,8 +48,9 @@ pub fn Network.new(seed: u16) -> Network {
     joints_at: List.filled(junction_count, []),
   }
 
-  for plane in 0..bed_count { network.part_beds(plane, edit rng) }
-  network.crack_beds(edit rng)
+  shale = Shale.new(layers)
+  for plane in 0..bed_count { network.part_beds(plane, shale, edit rng) }
+  network.crack_beds(shale, edit rng)
   network
 }
 
@@ -75,42 +73,24 @@ fn vary(opening: F64, spread: F64, edit rng: Rng) -> F64 {
   opening * (rng.normal().clamp(-2.5, 2.5) * spread).exp()
 }
 
-fn Network.part_beds(edit self, plane: Int, edit rng: Rng) {
+fn Network.part_beds(edit self, plane: Int, shale: Shale, edit rng: Rng) {
   typical = vary(0.04, 0.14, edit rng)
   for column in 1..column_count {
     (a, b) = (junction_at(column - 1, plane), junction_at(column, plane))
-    (from, to) = (@junctions[a].x, @junctions[b].x)
     @add(Joint {
       a,
       b,
       course: :along,
       length: @distance(a, b),
       opening: vary(typical, 0.35, edit rng),
-      shale: @shale_beside(plane, from, to),
-      floor_depth: @floor_depth(plane, from, to),
+      clearance: shale.clearance(@junctions[a], @junctions[b], plane, plane),
     })
   }
 }
 
-// The basement counts as shale.
-fn Network.is_insoluble(self, bed: Int, from: F32, to: F32) -> Bool {
-  bed < 0 or @strata.has_shale(bed, from, to)
-}
-
-fn Network.shale_beside(self, plane: Int, from: F32, to: F32) -> Shale {
-  if @is_insoluble(plane - 1, from, to) { return :below }
-  if @is_insoluble(plane, from, to) { :above } else { :clear }
-}
-
-fn Network.floor_depth(self, plane: Int, from: F32, to: F32) -> F64 {
-  var floor = plane
-  while not @is_insoluble(floor - 1, from, to) { floor -= 1 }
-  F64(@strata.flat_plane(F32(plane)) - @strata.flat_plane(F32(floor)))
-}
-
 // A crack tends to carry on through the next bed, which is what later makes shafts. The top bed is
 // weathered open everywhere, so a sinkhole can open anywhere, and every bed has at least one crack.
-fn Network.crack_beds(edit self, edit rng: Rng) {
+fn Network.crack_beds(edit self, shale: Shale, edit rng: Rng) {
   var was_cracked = List.filled(column_count, false)
   for bed in reverse 0..bed_count {
     sure_column = rng.below(column_count - 1)
@@ -118,13 +98,13 @@ fn Network.crack_beds(edit self, edit rng: Rng) {
       is_cracked = rng.chance(if was_cracked[column] { 0.62 } else { 0.27 })
       was_cracked[column] = is_cracked
       if is_cracked or column == sure_column or bed == bed_count - 1 {
-        @crack(column, bed, edit rng)
+        @crack(column, bed, shale, edit rng)
       }
     }
   }
 }
 
-fn Network.crack(edit self, column: Int, bed: Int, edit rng: Rng) {
+fn Network.crack(edit self, column: Int, bed: Int, shale: Shale, edit rng: Rng) {
   (a, b) = (junction_at(column, bed + 1), junction_at(column, bed))
   is_topmost = bed == bed_count - 1
   is_in_shale = @strata.has_shale(bed, @junctions[a].x, @junctions[b].x)
@@ -140,7 +120,8 @@ fn Network.crack(edit self, column: Int, bed: Int, edit rng: Rng) {
     } else {
       vary(0.04, 0.3, edit rng)
     },
-    shale: if is_in_shale { :inside } else { :clear },
+    is_in_shale,
+    clearance: shale.clearance(@junctions[a], @junctions[b], bed, bed + 1),
   })
 }
 

@@ -17,16 +17,23 @@ test "a joint is inside shale just where it crosses a lens" {
   for lens in network.strata.lenses {
     crossing =
       network.joints.filter(joint => joint.course == :across and joint.b / column_count == lens.bed)
-    expect crossing.any(joint => joint.shale == :inside)
+    expect crossing.any(joint => joint.is_in_shale)
     for joint in crossing {
       x = network.junctions[joint.a].x
-      if lens.from <= x <= lens.to { expect joint.shale == :inside }
-      if x < lens.from - 2 or x > lens.to + 2 { expect joint.shale == :clear }
+      if lens.from <= x <= lens.to { expect joint.is_in_shale }
+      if x < lens.from - 2 or x > lens.to + 2 { expect not joint.is_in_shale }
     }
   }
 }
 
 test "a joint that lies on shale has no floor to cut" {
-  along = Network.new(1).joints.filter(joint => joint.course == :along)
-  expect along.all(joint => (joint.shale == :below) == (joint.floor_depth == 0.0))
+  network = Network.new(1)
+  for joint in network.joints.filter(other => other.course == :along) {
+    (plane, a, b) = (joint.a / column_count, network.junctions[joint.a], network.junctions[joint.b])
+    if plane == 0 or network.strata.has_shale(plane - 1, a.x, b.x) {
+      expect -0.4 < joint.clearance.below < 0.1
+    } else if not network.strata.has_shale(plane - 1, a.x - 2.3, b.x + 2.3) {
+      expect joint.clearance.below > 1.0
+    }
+  }
 }
