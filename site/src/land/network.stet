@@ -20,7 +20,7 @@ pub data Joint {
   opening: F64,
   is_in_shale: Bool = false,
   clearance: Clearance = Clearance {},
-}
+} where 0.5 <= length <= 8.0
 
 pub fn Joint.other_end(self, junction: Size) -> Size {
   if junction == @a { @b } else { @a }

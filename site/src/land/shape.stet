@@ -4,6 +4,8 @@ import ../rules/rock { Amount, Passage, Wall }
 import ./clearance { Clearance, largest_radius }
 import ./network { Joint }
 
+part shape_rounding
+
 pub const units_per_cubic_meter = 8_000_000.0
 
 const canyon_width = 0.8
@@ -64,13 +66,81 @@ pub fn wall_of(joint: Joint) -> Wall {
   clearance = joint.clearance
   radius = min(largest_radius, clearance.beside)
   under_tube = clearance.below + center_for(radius, clearance) - radius
-  slot_depth = match joint.course {
-    :along => min(under_tube, deepest_canyon)
-    :across => min(2.0 * radius, widest_shaft)
-  }
-
+  largest_slot = if joint.course == :along { min(under_tube, deepest_canyon) } else { widest_shaft }
+  slot_depth = largest_slot.clamp(0.0, 2.0 * radius)
   :limestone(Passage {
     tube: amount_of(pi * radius * radius, joint),
     canyon: amount_of(min(slot_depth, canyon_width) * slot_depth, joint),
   })
+}
+
+// Claims about lengths allow a thousandth of a millimeter for rounding.
+const rounding = 1e-6
+
+// Whether a circle that's this far above a joint is one that the joint's clearance allows.
+spec fn allows(clearance: Clearance, center: F64, radius: F64) -> Bool {
+  0.0 <= radius <= min(largest_radius, clearance.beside) + rounding
+    and center - radius >= -clearance.below - rounding
+    and center + radius <= clearance.above + rounding
+}
+
+// Whether the roof, the floor and the walls all stop short of the shale.
+pub spec fn Shape.fits(self, joint: Joint) -> Bool {
+  allows(joint.clearance, @center, @radius) and match joint.course {
+    :along => allows(joint.clearance, @slot_center, @slot_width / 2.0)
+      and @floor() >= -joint.clearance.below - rounding
+    :across => allows(joint.clearance, @slot_center, @slot_depth / 2.0)
+  }
+}
+
+pub proof fn stays_clear_of_shale(joint: Joint, passage: Passage) {
+  require wall_of(joint) is :limestone(fullest) and fullest.contains(passage)
+  claim Shape.new(joint, passage).fits(joint)
+
+  // These are the limits that `wall_of` sets.
+  radius = min(largest_radius, joint.clearance.beside)
+  under_tube = joint.clearance.below + center_for(radius, joint.clearance) - radius
+  largest_slot = if joint.course == :along { min(under_tube, deepest_canyon) } else { widest_shaft }
+  depth = largest_slot.clamp(0.0, 2.0 * radius)
+
+  area_within(passage.tube, pi * radius * radius, joint)
+  radius_within(area(passage.tube, joint), radius)
+  area_within(passage.canyon, min(depth, canyon_width) * depth, joint)
+  slot_within(area(passage.canyon, joint), depth)
+  shape = Shape.new(joint, passage)
+  prove 0.0 <= shape.radius <= radius + 1e-7
+  prove 0.0 <= shape.slot_width <= shape.slot_depth <= depth + 1e-7
+  center_clears(shape.radius, shape.center, joint.clearance)
+  if joint.course == :along {
+    slot_clears(shape.slot_width, shape.slot_center, depth, joint.clearance)
+    floor_clears(shape, radius, depth, joint.clearance)
+  } else {
+    slot_clears(shape.slot_depth, shape.slot_center, depth, joint.clearance)
+  }
+}
+
+// Whether no size has shrunk, the floor hasn't risen, and the tube's roof hasn't sunk.
+pub spec fn Shape.is_no_narrower_than(self, other: Shape) -> Bool {
+  @radius >= other.radius
+    and @slot_width >= other.slot_width - rounding
+    and @slot_depth >= other.slot_depth
+    and @floor() <= other.floor() + rounding
+    and @center + @radius >= other.center + other.radius - rounding
+}
+
+pub proof fn never_narrows(joint: Joint, before: Passage, after: Passage) {
+  require after.contains(before)
+  claim Shape.new(joint, after).is_no_narrower_than(Shape.new(joint, before))
+
+  (was, now) = (Shape.new(joint, before), Shape.new(joint, after))
+  prove 0.0 <= was.radius <= 10.0 and 0.0 <= now.radius <= 10.0
+  prove 0.0 <= was.slot_depth <= 400.0 and 0.0 <= now.slot_depth <= 400.0
+  prove was.radius <= now.radius
+  prove was.slot_depth <= now.slot_depth
+  slots_widen(area(before.canyon, joint), area(after.canyon, joint))
+  prove now.slot_width >= was.slot_width - rounding
+  circles_nest(was.radius, now.radius, joint.clearance)
+  prove -20.0 <= was.center <= 20.0 and -20.0 <= now.center <= 20.0
+  floors_sink(was, now)
+  prove now.center + now.radius >= was.center + was.radius - rounding
 }
