@@ -1,11 +1,17 @@
-import shading { Vec2 }
+import shading { Camera2d, Vec2 }
 import test_tabs { css, open_tab, role, wait }
+import ./draw/bedrock { Spot }
+import ./draw/hollows
+import ./draw/stage { Sinkhole, Stage }
+import ./draw/tunnels
 import ./draw/waterfalls
-import ./land/strata { Strata, in_lens }
+import ./lamp { Lamp }
+import ./land/strata { Strata, depth_in_shale, in_lens }
 import ./looking {
   best_near, brightness, click_at, color_at, drag, draw, greenness, open_world, point_at,
   wateriness,
 }
+import ./streams { Stream }
 
 with test_tabs
 
@@ -333,6 +339,62 @@ test "left alone, the river cuts down and the cave gains a level" {
       expect brightness(shale) > 30 and shale.r > shale.b
     }
   }
+}
+
+// A `place` where a tube's ragged edge is `depth` meters over the shale, and the tube's middle.
+data Stray { place: Vec2, depth: F32, tube: Vec2 }
+
+fn furthest_stray(twin: World) -> Stray {
+  scenery = Stage {
+    view: Camera2d { top_left: Vec2.zero(), size: vec2(1, 1) },
+    pixel: 1,
+    time: 0,
+    strata: twin.cave.network.strata,
+    lamp: Lamp {},
+    river: 0,
+    springs: Stream {},
+    stands: twin.stands(),
+    sinkholes: [Sinkhole {}; 8],
+  }
+
+  var furthest = Stray { place: Vec2.zero(), depth: 0, tube: Vec2.zero() }
+  for tunnel in tunnels.of(twin) {
+    tube = tunnel.from.mix(tunnel.to, 0.5)
+    if tunnel.radius < 0.8 or depth_in_shale(scenery.strata, tube) < -2.5 { continue }
+    for k in 0..2500 {
+      place = tube + vec2(F32(k % 50 - 25), F32(k / 50 - 25)) * 0.1
+      in_shale = Spot.new(place, scenery).inside_shale(scenery)
+      if in_shale <= furthest.depth { continue }
+      depth = min(in_shale, tunnel.map_at(place).r - hollows.margin)
+      if depth > furthest.depth { furthest = Stray { place, depth, tube } }
+    }
+  }
+
+  furthest
+}
+
+test "where a flooded tube's ragged edge strays over shale, the shale is drawn in front" {
+  set_time_limit(5m)
+  tab = open_world()
+  wait(250ms)
+  drag(tab, vec2(230, 70), vec2(230, 56))
+  wait(40s)
+  var twin = twin_after(0.25)
+  twin.obey(:drag_river(66.0))
+  for _ in 0..160 { twin.advance(0.25) }
+  stray = furthest_stray(twin)
+  expect stray.depth > 0.07
+
+  // At the most zoom, which is 8, a pixel is 6 cm wide. Eight drags bring the place to the middle.
+  middle = vec2(128, 66)
+  for _ in 0..12 { tab.scroll_by(css("canvas"), 0.0, -300.0) }
+  for _ in 0..8 { drag(tab, stray.place, middle) }
+  tab.hover("Pause")
+  wait(1s)
+  draw(tab)
+  expect wateriness(color_at(tab, middle)) < 0
+  in_tube = middle + (stray.tube - stray.place).normalize_or_zero() * 0.4 * 8
+  expect wateriness(color_at(tab, in_tube)) > 40
 }
 
 test "a river that's been held back waits to be lowered" {
