@@ -22,15 +22,34 @@ pub type Flow {
   }
   claim @water.sum() == @rain.sum()
 
-spec fn entering(currents: [Current], junction: Int) -> Int {
+pub spec fn entering(currents: [Current], junction: Int) -> Int {
   currents.sum(current => if current.branch.to == junction { current.water } else { 0 })
 }
 
-spec fn leaving(currents: [Current], junction: Int) -> Int {
+pub spec fn leaving(currents: [Current], junction: Int) -> Int {
   currents.sum(current => if current.from == junction { current.water } else { 0 })
 }
 
-spec fn favors_easier_routes(currents: [Current]) -> Bool {
+// Whether the currents that leave a junction are just its branches, one for each.
+spec fn follows(currents: [Current], fork: Fork) -> Bool {
+  currents.filter(current => current.from == fork.junction).map(current => current.branch)
+    == fork.branches
+}
+
+spec fn total_ease(currents: [Current], junction: Int) -> Int {
+  currents.sum(current => if current.from == junction { current.branch.ease } else { 0 })
+}
+
+// Whether each current has its share of the water that leaves its junction, in proportion to its
+// ease and rounded down. That leaves less than one unit for each route to go anywhere else.
+pub spec fn divides_by_ease(currents: [Current]) -> Bool {
+  every current in currents {
+    (current.water + 1) * total_ease(currents, current.from)
+      > leaving(currents, current.from) * current.branch.ease
+  }
+}
+
+pub spec fn favors_easier_routes(currents: [Current]) -> Bool {
   every a in currents {
     every b in currents {
       if a.from == b.from and a.branch.ease > b.branch.ease { a.water >= b.water }
@@ -39,7 +58,7 @@ spec fn favors_easier_routes(currents: [Current]) -> Bool {
 }
 
 // Whether `after` has the same shape as `before` wherever the currents have abandoned it.
-spec fn spares_abandoned(currents: [Current], before: Rock, after: Rock) -> Bool {
+pub spec fn spares_abandoned(currents: [Current], before: Rock, after: Rock) -> Bool {
   every joint, passage in before.passages {
     after.passages[joint] == passage or any current in currents {
       current.branch.joint == joint and not passage.is_abandoned(current.water)
@@ -47,9 +66,16 @@ spec fn spares_abandoned(currents: [Current], before: Rock, after: Rock) -> Bool
   }
 }
 
-spec fn is_no_narrower(before: Rock, after: Rock) -> Bool {
+pub spec fn is_no_narrower(before: Rock, after: Rock) -> Bool {
   after.walls == before.walls
     and every joint, passage in before.passages { after.passages[joint].contains(passage) }
+}
+
+spec fn can_take(current: Current, bite: Bite, rock: Rock) -> Bool {
+  joint = current.branch.joint
+  joint < rock.passages.size
+    and not rock.passages[joint].is_abandoned(current.water)
+    and min(min(bite.amount, current.acid), rock.room(joint, bite.form)) > 0
 }
 
 // Rain brings one unit of acid for each unit of water.
@@ -65,11 +91,21 @@ pub fn pour(
   require rain.size == drainage.ranks.size
   claim result.rain == rain
 
-  // Except at a spring, the water entering a junction equals the water leaving it.
+  // Except at a spring, the water entering a junction equals the water leaving it, and no acid is
+  // left behind.
   claim every fork in drainage.forks {
-    if not fork.branches.is_empty() { result.water[fork.junction] == 0 }
+    if not fork.branches.is_empty() {
+      result.water[fork.junction] == 0 and result.acid[fork.junction] == 0
+    }
   }
 
+  // Water takes every branch of the drainage, and no other way.
+  claim every fork in drainage.forks { follows(result.currents, fork) }
+  claim every current in result.currents {
+    drainage.ranks[current.from] is some(rank) and drainage.forks[rank].branches.has(current.branch)
+  }
+
+  claim divides_by_ease(result.currents)
   claim favors_easier_routes(result.currents)
 
   // The rock that's removed equals the acid that fell and didn't come out again.
@@ -77,10 +113,20 @@ pub fn pour(
   claim is_no_narrower(old rock, rock)
   claim spares_abandoned(result.currents, old rock, rock)
 
+  // Some rock does go, if any current both wants it and can take it.
+  claim rock.acid_spent > old rock.acid_spent
+    or every current in result.currents { not can_take(current, bite_of(current), old rock) }
+
   var flow = Flow.new(rain)
   for rank in reverse 0..drainage.forks.size {
     invariant every current in flow.currents {
       drainage.ranks[current.from] is some(done) and done >= rank
+    }
+
+    invariant rock.acid_spent >= old rock.acid_spent
+    invariant if rock.acid_spent == old rock.acid_spent {
+      rock.passages == old rock.passages
+        and every current in flow.currents { not can_take(current, bite_of(current), old rock) }
     }
 
     fork = drainage.forks[rank]
@@ -97,26 +143,63 @@ fn Flow.drain(edit self, fork: Fork, edit rock: Rock, bite_of: pure fn(Current) 
   proved require every branch in fork.branches { branch.to != fork.junction }
   proved require every current in @currents { current.from != fork.junction }
   proved require favors_easier_routes(@currents)
+  proved require divides_by_ease(@currents)
   claim @rain == old @rain
-  claim @water[fork.junction] == 0
+  claim @water[fork.junction] == 0 and @acid[fork.junction] == 0
+  claim every junction, waiting in old @acid {
+    @acid[junction] <= waiting or any branch in fork.branches { branch.to == junction }
+  }
+
   claim every junction, waiting in old @water {
     @water[junction] <= waiting or any branch in fork.branches { branch.to == junction }
   }
 
-  claim @currents.size >= earlier.size and every k, current in @currents {
-    if k < earlier.size { current == earlier[k] } else { current.from == fork.junction }
+  claim @currents.size == earlier.size + fork.branches.size and every k, current in @currents {
+    if k < earlier.size {
+      current == earlier[k]
+    } else {
+      current.from == fork.junction and current.branch == fork.branches[k - earlier.size]
+    }
   }
 
+  claim follows(@currents, fork)
+  claim every other: Fork {
+    if other.junction != fork.junction and follows(earlier, other) { follows(@currents, other) }
+  }
+
+  claim divides_by_ease(@currents)
   claim favors_easier_routes(@currents)
   claim rock.acid_spent + @acid.sum() == old rock.acid_spent + old @acid.sum()
   claim is_no_narrower(old rock, rock)
   claim spares_abandoned(@currents, old rock, rock)
+  claim rock.acid_spent >= old rock.acid_spent
+  claim if rock.acid_spent == old rock.acid_spent {
+    rock.passages == old rock.passages and every k, current in @currents {
+      k < earlier.size or not can_take(current, bite_of(current), old rock)
+    }
+  }
 
   eases = fork.branches.map(branch => branch.ease)
   waters = shares.divide(@water[fork.junction], eases)
   acids = shares.divide(@acid[fork.junction], eases)
+  prove every route, ease in eases { (waters[route] + 1) * eases.sum() > waters.sum() * ease }
   for route, branch in fork.branches {
     invariant @water[fork.junction] == waters.sum() - waters[..route].sum()
+    invariant @acid[fork.junction] == acids.sum() - acids[..route].sum()
+
+    invariant leaving(@currents, fork.junction) == waters[..route].sum()
+    invariant total_ease(@currents, fork.junction) == eases[..route].sum()
+    invariant every other in earlier {
+      leaving(@currents, other.from) == leaving(earlier, other.from)
+        and total_ease(@currents, other.from) == total_ease(earlier, other.from)
+    }
+
+    invariant rock.acid_spent >= old rock.acid_spent
+    invariant if rock.acid_spent == old rock.acid_spent {
+      rock.passages == old rock.passages and every k, current in @currents {
+        k < earlier.size or not can_take(current, bite_of(current), old rock)
+      }
+    }
 
     invariant @currents.size == earlier.size + route
     invariant every k, current in @currents {
@@ -124,7 +207,7 @@ fn Flow.drain(edit self, fork: Fork, edit rock: Rock, bite_of: pure fn(Current) 
         current == earlier[k]
       } else {
         current.from == fork.junction
-          and current.branch.ease == eases[k - earlier.size]
+          and current.branch == fork.branches[k - earlier.size]
           and current.water == waters[k - earlier.size]
       }
     }

@@ -34,3 +34,23 @@ test "a greedy bite only gets the acid that there is" {
   expect rock.passages[0] == Passage { canyon: 40 }
   expect rock.acid_spent == 40 and flow.acid[0] == 0
 }
+
+test "a fork divides its water by ease, and sends it only along its own branches" (
+  fallen: u16,
+  first: u8,
+  second: u8,
+) {
+  branches: List<Branch> = [
+    Branch { joint: 1, to: 0, ease: Int(first) + 1 },
+    Branch { joint: 0, to: 1, ease: Int(second) + 1 },
+  ]
+  var drainage = Drainage.new(3), rock = Rock.new([limestone, limestone])
+  drainage.add(Fork { junction: 0, branches: [] })
+  drainage.add(Fork { junction: 1, branches: [] })
+  drainage.add(Fork { junction: 2, branches: branches })
+  flow = pour([0, 0, fallen], drainage, edit rock, _ => Bite { form: :tube, amount: 0 })
+  expect flow.currents.map(current => current.branch) == branches
+  exact = F64(fallen) * (F64(first) + 1.0) / (F64(first) + F64(second) + 2.0)
+  expect (F64(flow.water[0]) - exact).abs() < 1.0 and flow.water[0] + flow.water[1] == fallen
+  expect flow.acid == flow.water
+}
