@@ -31,8 +31,8 @@ pub fn Drainage.has(self, junction: Size) -> Bool {
 }
 
 pub fn Drainage.add(edit self, take fork: Fork) {
-  require not @has(fork.junction)
-  require fork.branches.all(branch => @has(branch.to))
+  proved require not @has(fork.junction)
+  proved require every branch in fork.branches { @has(branch.to) }
 
   @ranks[fork.junction] = @forks.size
   @forks.push(fork)

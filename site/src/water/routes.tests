@@ -19,3 +19,16 @@ test "of two routes with the same fall, the wider is the easier" {
   expect fork.branches.size == network.joints_at[middle].size
   expect fork.branches.max_by(branch => branch.ease)?.joint == wider
 }
+
+test "a water table that's flat, or isn't even numbers, still leaves no junction without a way out" {
+  network = Network.new(4)
+  channels = Channels.new(network, Rock.new(network.joints.map(shape.wall_of)))
+  odd = each(80.0, F64.nan(), F64.infinity())
+  heads = List.filled_by(junction_count, junction => if junction % 7 == 0 { odd } else { 80.0 })
+  boundary = Boundary { sinkholes: [], river: 80.0 }
+  drainage = find(network, channels, heads, boundary)
+  expect drainage.forks.size == junction_count
+  for fork in drainage.forks {
+    expect fork.branches.is_empty() == boundary.has_spring_at(fork.junction, network)
+  }
+}

@@ -1,5 +1,5 @@
 // The water table: the head at every junction, such that about as much flows in as flows out.
-import ../land/network { Network, is_on_cliff }
+import ../land/network { Network, is_on_brow, is_on_cliff }
 import ../land/strata { soil_thickness }
 import ./channels { Channels }
 import ./solver { Equations, Solver }
@@ -13,9 +13,13 @@ const spring_conductance = 1e5
 // Where water gets in and out: the junctions under the sinkholes, and the river's height.
 pub data Boundary { sinkholes: List<Size>, river: F64 }
 
-// The valley's gravel seals any crack that's below the riverbed.
+// The valley's gravel seals any crack that's below the riverbed. It never gets as high as the brow,
+// and saying so here lets a proof know that there's always a spring.
 pub fn Boundary.has_spring_at(self, junction: Size, network: Network) -> Bool {
-  is_on_cliff(junction) and F64(network.junctions[junction].y) > @river - river_depth
+  claim if result { is_on_cliff(junction) }
+
+  is_on_cliff(junction)
+    and (is_on_brow(junction) or F64(network.junctions[junction].y) > @river - river_depth)
 }
 
 pub type WaterTable { pub readonly heads: List<F64>, solver: Solver }

@@ -1,6 +1,6 @@
 import ../land/network { junction_at }
 import ../land/shape
-import ../land/strata { bed_count }
+import ../land/strata { bed_count, cliff_x }
 import ../rules/rock { Rock }
 
 fn settled(network: Network, channels: Channels, boundary: Boundary) -> WaterTable {
@@ -37,4 +37,14 @@ test "hairlines can't swallow a stream, and what they do take comes out at the c
   intake = table.intake(sinkhole, network)
   expect 0.0 < intake < 0.02
   expect (outflow / intake - 1.0).abs() < 0.05
+}
+
+test "the springs are the junctions on the cliff that are above the riverbed" (seed: u16) {
+  network = Network.new(seed)
+  for river in [80.0, 47.5, 14.0] {
+    for junction, at in network.junctions {
+      expect Boundary { sinkholes: [], river }.has_spring_at(junction, network)
+        == (at.x > cliff_x(at.y) - 0.5 and F64(at.y) > river - 4.0)
+    }
+  }
 }
