@@ -1,9 +1,11 @@
 // A slice of limestone, and the water that's turning it into a cave.
-import ./land/network { Network, column_count, junction_at }
+import ./land/network { Network, column_count, junction_at, junction_count }
 import ./land/shape
 import ./land/strata { bed_count }
-import ./rules/flow { Flow }
-import ./rules/rock { Amount, Rock }
+import ./rules/flow {
+  Flow, divides_by_ease, entering, favors_easier_routes, is_no_narrower, leaving,
+}
+import ./rules/rock { Amount, Passage, Rock }
 import ./water/channels { Channels }
 import ./water/chemistry { full_stream }
 import ./water/routes
@@ -22,12 +24,95 @@ pub type Cave {
   pub readonly flow: Flow,
   pub readonly boundary: Boundary = Boundary { sinkholes: [], river: highest_river },
 }
+  claim lowest_river <= @boundary.river <= highest_river
+  claim has_walls_of(@rock, @network) and @channels.are_cut_in(@network, @rock)
+  claim spares_shale(@network, @rock, @channels)
+  claim balances(@flow, @network, @boundary)
+  claim runs_along_joints(@flow, @network)
+  claim divides_by_ease(@flow.currents) and favors_easier_routes(@flow.currents)
+  claim every method { @grew_from(old self) }
+  // A passage keeps its shape unless more than a trickle has just run through it.
+  claim every method {
+    every k, passage in old @rock.passages {
+      (@rock.passages[k] == passage
+          and identical(@channels.joints[k].shape, old @channels.joints[k].shape))
+        or any current in @flow.currents {
+          current.branch.joint == k and not passage.is_abandoned(current.water)
+        }
+    }
+  }
+  // Only the rain changes the rock.
+  claim every method except [step] {
+    identical(@rock, old @rock) and identical(@channels, old @channels)
+  }
+
+spec fn has_walls_of(rock: Rock, network: Network) -> Bool {
+  rock.walls.size == network.joints.size
+    and every k, joint in network.joints { rock.walls[k] == shape.wall_of(joint) }
+}
+
+// Whether the joints in shale have lost nothing, and the passages beside it all stop short of it.
+spec fn spares_shale(network: Network, rock: Rock, channels: Channels) -> Bool {
+  rock.passages.size == network.joints.size
+    and channels.joints.size == network.joints.size
+    and every k, joint in network.joints {
+      if joint.is_in_shale {
+        rock.passages[k].volume() == 0
+      } else {
+        channels.joints[k].shape.fits(joint)
+      }
+    }
+}
+
+// Whether all the water that enters a junction leaves it, except at a spring.
+spec fn balances(flow: Flow, network: Network, boundary: Boundary) -> Bool {
+  flow.rain.size == junction_count and every junction, fallen in flow.rain {
+    boundary.has_spring_at(junction, network)
+      or (fallen + entering(flow.currents, junction) == leaving(flow.currents, junction)
+        and flow.acid[junction] == 0)
+  }
+}
+
+spec fn runs_along_joints(flow: Flow, network: Network) -> Bool {
+  every current in flow.currents {
+    current.branch.joint < network.joints.size
+      and network.joints[current.branch.joint].joins(current.from, current.branch.to)
+  }
+}
+
+// Whether this is the same rock as `earlier`, with none given back and the river no higher.
+pub spec fn Cave.grew_from(self, earlier: Cave) -> Bool {
+  identical(@network, earlier.network)
+    and is_no_narrower(earlier.rock, @rock)
+    and @boundary.river <= earlier.boundary.river
+}
+
+// So no passage has a narrower shape, however long ago `earlier` was.
+pub proof fn passages_never_narrow(earlier: Cave, later: Cave, k: Size) {
+  require later.grew_from(earlier) and k < earlier.network.joints.size
+  claim later.channels.joints[k].shape.is_no_narrower_than(earlier.channels.joints[k].shape)
+
+  shape.never_narrows(earlier.network.joints[k], earlier.rock.passages[k], later.rock.passages[k])
+}
+
+proof fn walls_spare_shale(network: Network, rock: Rock, channels: Channels) {
+  require has_walls_of(rock, network) and channels.are_cut_in(network, rock)
+  claim spares_shale(network, rock, channels)
+
+  prove every k, joint in network.joints {
+    if not joint.is_in_shale { channels.joints[k].shape.fits(joint) }
+  } by {
+    shape.stays_clear_of_shale(joint, rock.passages[k])
+  }
+}
 
 pub fn Cave.new(seed: u16) -> Cave {
   joints = Network.new(seed)
   limestone = Rock.new(joints.joints.map(shape.wall_of))
+  hairlines = Channels.new(joints, limestone)
+  proof walls_spare_shale(joints, limestone, hairlines)
   Cave {
-    channels: Channels.new(joints, limestone),
+    channels: hairlines,
     table: WaterTable.new(joints, highest_river),
     flow: Flow.new(List.filled(joints.junctions.size, 0)),
     rock: limestone,
@@ -36,6 +121,11 @@ pub fn Cave.new(seed: u16) -> Cave {
 }
 
 pub fn Cave.step(edit self) {
+  // The rock that's removed equals the acid that fell, less what came out at the springs.
+  claim @rock.passages.sum(Passage.volume) - old @rock.passages.sum(Passage.volume)
+    == @flow.rain.sum() - @flow.acid.sum()
+  claim every junction, fallen in @flow.rain { fallen == 0 or @boundary.sinkholes.has(junction) }
+
   @table.settle(@network, @channels, @boundary)
   drainage = routes.find(@network, @channels, @table.heads, @boundary)
   @flow = flow.pour(
@@ -45,9 +135,21 @@ pub fn Cave.step(edit self) {
     current => chemistry.bite(current, @network, @channels, @table.heads, @boundary.river),
   )
   @channels = Channels.new(@network, @rock)
+  proof walls_spare_shale(@network, @rock, @channels)
+  prove every junction in 0..junction_count {
+    @boundary.has_spring_at(junction, @network)
+      or (@flow.water[junction] == 0 and @flow.acid[junction] == 0)
+  } by {
+    prove drainage.has(junction)
+    prove drainage.ranks[junction] is some(rank) and drainage.forks[rank].junction == junction
+  }
+
+  prove runs_along_joints(@flow, @network)
 }
 
 fn Cave.rain(self) -> List<Amount> {
+  claim every junction, fallen in result { fallen == 0 or @boundary.sinkholes.has(junction) }
+
   var rain = List<Amount>.filled(@network.junctions.size, 0)
   for sinkhole in @boundary.sinkholes {
     rain[sinkhole] = (@table.intake(sinkhole, @network) * F64(full_stream)).to_int_clamped()

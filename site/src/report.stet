@@ -19,6 +19,8 @@ pub data Report {
 }
 
 pub fn Report.new(world: World) -> Report {
+  claim result.rock_removed == result.acid_spent
+
   var length = 0.0
   for k, joint in world.cave.network.joints {
     if world.cave.channels.joints[k].width >= passable_width { length += joint.length }

@@ -110,6 +110,8 @@ pub fn zoom_by(scale: F64) {
 
 // Moves the world on by one frame, in a window of this size.
 pub fn run_frame(edit world: World, window: Vec2, seconds: F64) {
+  claim world.cave.grew_from(old world.cave)
+
   @camera.window = window
   for request in replace(edit @requests, []) {
     world.obey(request)

@@ -32,6 +32,11 @@ pub type World {
   steps_due: F64 = 0.0,
   descent: Descent = Descent { goal: highest_river, speed: 0.0 },
 }
+  // Nothing that happens to the world, or that a person does to it, gives any rock back.
+  claim every method { @cave.grew_from(old @cave) }
+  claim every method except [advance] {
+    identical(@cave.rock, old @cave.rock) and identical(@cave.channels, old @cave.channels)
+  }
 
 pub fn World.new(seed: u16) -> World {
   var young = Cave.new(seed)
@@ -48,6 +53,13 @@ pub fn World.new(seed: u16) -> World {
 
 // `pace` speeds up or stops the dissolving. Whatever else moves keeps its own time.
 pub fn World.advance(edit self, seconds: F64, pace: F64 = 1.0) {
+  // So the rules for a step of the cave cover every change to the rock.
+  claim if Cave.step never called {
+    identical(@cave.rock, old @cave.rock) and identical(@cave.channels, old @cave.channels)
+  }
+
+  claim Cave.new never called
+
   @time += seconds
   funnels.follow(edit @funnels, @cave, F32(seconds))
   @cave.lower_river(max(@descent.goal, @cave.boundary.river - @descent.speed * seconds))

@@ -72,3 +72,38 @@ test "left to a wild river, other rocks end up with four levels too" {
   expect world.story.chapter(world.cave) == :finished
   expect world.story.levels == [80.0, 58.0, 36.0, 14.0]
 }
+
+type Move = ask(Request) | watch(quarter_seconds: u8)
+type Moves = List<Move> where it.size <= 12
+
+test "whatever is asked of any rock, its steps go on, and the rain comes out at the cliff" (
+  seed: u16,
+  moves: Moves,
+) {
+  set_time_limit(3m)
+  var world = World.new(seed)
+  for move in moves {
+    match move {
+      :ask(request) => world.obey(request)
+      :watch(quarter_seconds) => for _ in 0..quarter_seconds % 4 { world.advance(0.25) }
+    }
+  }
+
+  before = copy world.cave.rock
+  world.obey(:add_sinkhole)
+  world.advance(1.0)
+  expect world.cave.rock.acid_spent > before.acid_spent
+  for junction, water in world.cave.flow.water {
+    expect water == 0 or world.cave.network.junctions[junction].x > 195
+  }
+}
+
+test "a paused cave doesn't change, even as the river is lowered and a sinkhole is plugged" {
+  var world = World.new(3)
+  before = copy world.cave
+  world.obey(:drag_river(40.0))
+  world.obey(:tap(before.network.junctions[before.boundary.sinkholes[0]]))
+  world.advance(2.0, pace: 0.0)
+  expect world.cave.boundary.river == 40.0 and world.cave.boundary.sinkholes.size == 1
+  expect world.cave.rock.passages == before.rock.passages
+}

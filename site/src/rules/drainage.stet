@@ -18,8 +18,8 @@ pub type Drainage { pub readonly forks: List<Fork> = [], pub readonly ranks: Lis
       branch.to < @ranks.size and @ranks[branch.to] is some(lower) and lower < rank
     }
   }
-  claim every rank in @ranks {
-    if rank is some(given) { given < @forks.size }
+  claim every junction, rank in @ranks {
+    if rank is some(given) { given < @forks.size and @forks[given].junction == junction }
   }
 
 pub fn Drainage.new(junction_count: Size) -> Drainage {

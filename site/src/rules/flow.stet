@@ -102,7 +102,9 @@ pub fn pour(
   // Water takes every branch of the drainage, and no other way.
   claim every fork in drainage.forks { follows(result.currents, fork) }
   claim every current in result.currents {
-    drainage.ranks[current.from] is some(rank) and drainage.forks[rank].branches.has(current.branch)
+    any fork in drainage.forks {
+      fork.junction == current.from and fork.branches.has(current.branch)
+    }
   }
 
   claim divides_by_ease(result.currents)

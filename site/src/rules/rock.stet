@@ -25,6 +25,7 @@ pub spec fn Passage.contains(self, other: Passage) -> Bool {
 // A passage is abandoned when it's dry, or has only a trickle for its size.
 pub fn Passage.is_abandoned(self, water: Int) -> Bool {
   claim if water == 0 { result }
+  claim result == (50 * water <= @tube + @canyon)
 
   water <= @volume() / 50
 }

@@ -9,7 +9,18 @@ pub data Channel { shape: Shape, width: F64, conductance: F64 }
 // `floors` has the lowest point of each junction.
 pub data Channels { joints: List<Channel>, floors: List<F64> }
 
+// Whether each channel has the shape of the rock that's been taken from its joint.
+pub spec fn Channels.are_cut_in(self, network: Network, rock: Rock) -> Bool {
+  @joints.size == network.joints.size
+    and rock.passages.size >= network.joints.size
+    and every k, joint in network.joints {
+      identical(@joints[k].shape, Shape.new(joint, rock.passages[k]))
+    }
+}
+
 pub fn Channels.new(network: Network, rock: Rock) -> Channels {
+  claim result.are_cut_in(network, rock)
+
   var joints = List<Channel>(), floors = network.junctions.map(at => F64(at.y))
   for k, joint in network.joints {
     form = Shape.new(joint, rock.passages[k])
