@@ -99,6 +99,39 @@ test "after a capture the water settles down, and doesn't slosh from route to ro
   }
 }
 
+// How far the share of a junction's water that any joint has got is from the share that its width
+// and its fall call for. It's worked out from the joints, and not from the drainage or its eases.
+fn worst_share(cave: Cave, channels: Channels) -> F64 {
+  var sent = List.filled(cave.network.junctions.size, 0), worst = 0.0
+  for current in cave.flow.currents { sent[current.from] += current.water }
+  carried = water_by_joint(cave)
+  for junction, meeting in cave.network.joints_at {
+    if sent[junction] < 100_000 { continue }
+    flows = meeting.map(
+      k => channels.flow(k, junction, cave.network.joints[k].other_end(junction), cave.table.heads)
+    )
+    for route, k in meeting {
+      if flows[route] == 0.0 { continue }
+      share = F64(carried[k]) / F64(sent[junction])
+      worst = max(worst, (share - flows[route] / flows.sum()).abs())
+    }
+  }
+
+  worst
+}
+
+test "in a growing cave, each joint takes the share of water that its width and fall call for" {
+  set_time_limit(2m)
+  var cave = rainy_cave(each(3, 10))
+  for _ in 0..4 {
+    run(edit cave, 100)
+    before = copy cave.channels
+    cave.step()
+    expect cave.flow.currents.count(current => current.water >= 100_000) > 50
+    expect worst_share(cave, before) < 0.001
+  }
+}
+
 test "without a sinkhole, nothing dissolves" {
   var cave = Cave.new(1)
   run(edit cave, 20)
