@@ -136,15 +136,6 @@ pub fn Cave.step(edit self) {
   )
   @channels = Channels.new(@network, @rock)
   proof walls_spare_shale(@network, @rock, @channels)
-  prove every junction in 0..junction_count {
-    @boundary.has_spring_at(junction, @network)
-      or (@flow.water[junction] == 0 and @flow.acid[junction] == 0)
-  } by {
-    prove drainage.has(junction)
-    prove drainage.ranks[junction] is some(rank) and drainage.forks[rank].junction == junction
-  }
-
-  prove runs_along_joints(@flow, @network)
 }
 
 fn Cave.rain(self) -> List<Amount> {

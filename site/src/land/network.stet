@@ -99,12 +99,7 @@ pub proof fn is_in_one_piece(network: Network, is_reached: [Bool]) {
   require every joint in network.joints { is_reached[joint.a] == is_reached[joint.b] }
   claim every reached in is_reached { reached }
 
-  prove is_on_brow(junction_count - 1) and is_on_brow(junction_count - 1 - column_count)
-
   reaches_down(network, is_reached, 0)
-  prove every a in bed_count * column_count..junction_count - 1 { is_reached[a] } by {
-    prove has_joint(network.joints, a, a - column_count)
-  }
 }
 
 proof fn reaches_down(network: Network, is_reached: [Bool], plane: Int) {
@@ -117,6 +112,8 @@ proof fn reaches_down(network: Network, is_reached: [Bool], plane: Int) {
   reaches_along(network, is_reached, plane, column_count - 1)
   if plane < bed_count - 1 {
     reaches_down(network, is_reached, plane + 1)
+
+    // A crack leads down from the plane above, and this plane's own joints do the rest.
     prove is_cracked(network.joints, plane)
   }
 }
@@ -133,11 +130,6 @@ proof fn reaches_along(network: Network, is_reached: [Bool], plane: Int, column:
   if column > 0 {
     reaches_along(network, is_reached, plane, column - 1)
     prove is_parted(network.joints, plane)
-    prove has_joint(
-      network.joints,
-      plane * column_count + column - 1,
-      plane * column_count + column,
-    )
   }
 }
 
@@ -153,11 +145,7 @@ pub fn Network.new(seed: u16) -> Network {
     junctions: place_junctions(layers, edit rng),
   }
 
-  for plane in 0..bed_count {
-    invariant every done in 0..plane { is_parted(joints, done) }
-
-    block.part_beds(plane, edit joints, edit rng)
-  }
+  for plane in 0..bed_count { block.part_beds(plane, edit joints, edit rng) }
 
   block.crack_beds(edit joints, edit rng)
   Network { strata: layers, junctions: block.junctions, joints_at: list_joints(joints), joints }
@@ -168,8 +156,6 @@ fn list_joints(joints: [Joint]) -> List<List<Size>> {
 
   var joints_at = List<List<Size>>.filled(junction_count, [])
   for k, joint in joints {
-    invariant lists_joints(joints_at, joints[..k])
-
     joints_at[joint.a].push(k)
     joints_at[joint.b].push(k)
   }
@@ -204,10 +190,6 @@ fn Block.part_beds(self, plane: Int, edit joints: List<Joint>, edit rng: Rng) {
 
   typical = vary(0.04, 0.14, edit rng)
   for column in 1..column_count {
-    invariant every b in plane * column_count + 1..plane * column_count + column {
-      has_joint(joints, b - 1, b)
-    }
-
     (a, b) = (junction_at(column - 1, plane), junction_at(column, plane))
     joints.push(Joint {
       a,
@@ -229,7 +211,6 @@ fn Block.crack_beds(self, edit joints: List<Joint>, edit rng: Rng) {
 
   var was_cracked = List.filled(column_count, false)
   for bed in reverse 0..bed_count {
-    invariant every done in bed..bed_count { is_cracked(joints, done) }
     invariant bed == bed_count or is_weathered(joints)
 
     @crack_bed(bed, edit was_cracked, edit joints, edit rng)

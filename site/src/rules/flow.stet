@@ -121,6 +121,7 @@ pub fn pour(
 
   var flow = Flow.new(rain)
   for rank in reverse 0..drainage.forks.size {
+    // Water has only left the junctions upstream, so each is drained just once.
     invariant every current in flow.currents {
       drainage.ranks[current.from] is some(done) and done >= rank
     }

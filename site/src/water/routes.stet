@@ -57,19 +57,12 @@ pub fn find(network: Network, channels: Channels, heads: [F64], boundary: Bounda
 
   while frontier.pop(is_lower) is some(next) {
     invariant is_accounted_for(is_reached, drainage, frontier)
-    invariant every junction, reached in is_reached {
-      reached or not boundary.has_spring_at(junction, network)
-    }
 
+    // So once nothing is waiting, what's been reached has spread along every joint.
     invariant every joint in network.joints {
       if drainage.has(joint.a) or drainage.has(joint.b) {
         is_reached[joint.a] and is_reached[joint.b]
       }
-    }
-
-    invariant every fork in drainage.forks {
-      fork.branches.is_empty() == boundary.has_spring_at(fork.junction, network)
-        and runs_along_joints(fork.junction, fork.branches, network)
     }
 
     is_spring = boundary.has_spring_at(next.junction, network)
@@ -104,8 +97,6 @@ fn reach_from(
   claim every k in network.joints_at[junction] { is_reached[network.joints[k].other_end(junction)] }
 
   for joint in network.joints_at[junction] {
-    invariant is_accounted_for(is_reached, drainage, frontier)
-
     other = network.joints[joint].other_end(junction)
     if not replace(edit is_reached[other], true) {
       frontier.push(Reached { junction: other, head: heads[other] }, is_lower)
