@@ -30,8 +30,11 @@ fn near_lenses(network: Network) -> List<(Size, List<Vec2>)> {
 test "a tunnel is laid out clear of the shale, and never closes a place that it has opened" {
   set_time_limit(2m)
   network = Network.new(each(3, 4))
+
+  // With no tube at all, nothing can hide what the slot does.
+  small = each(0, 1)
   for (k, places) in near_lenses(network) {
-    [fullest, tube, slot, young] = [(10, 10), (10, 1), (1, 10), (1, 1)].filter_map(
+    [fullest, tube, slot, young] = [(10, 10), (10, 1), (small, 10), (small, 1)].filter_map(
       ((a, b)) => grown(network, k, a, b)
     ) else continue
     for at in places {
