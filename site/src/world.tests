@@ -107,3 +107,32 @@ test "a paused cave doesn't change, even as the river is lowered and a sinkhole 
   expect world.cave.boundary.river == 40.0 and world.cave.boundary.sinkholes.size == 1
   expect world.cave.rock.passages == before.rock.passages
 }
+
+fn watch_until(edit world: World, chapter: Chapter) {
+  while world.story.chapter(world.cave) != chapter and world.time < 240.0 { world.advance(0.25) }
+  expect world.story.chapter(world.cave) == chapter
+}
+
+test "the first level keeps its stream while the river sinks, since no other way is open yet" {
+  set_time_limit(2m)
+  var world = World.new(3)
+  watch_until(edit world, :ripe)
+  main_route = world.cave.flow.currents
+    .filter(current => current.water > 150_000_000)
+    .map(current => current.branch.joint)
+  expect main_route.size > 20
+
+  world.obey(:deepen_valley)
+  for _ in 0..20 {
+    world.advance(0.1)
+    for joint in main_route {
+      water = world.cave.flow.currents.sum(current => if current.branch.joint == joint {
+        current.water
+      } else {
+        0
+      })
+
+      expect not world.cave.rock.passages[joint].is_abandoned(water)
+    }
+  }
+}
