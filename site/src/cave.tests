@@ -1,4 +1,4 @@
-import random
+import random { Rng }
 
 fn rainy_cave(seed: u16) -> Cave {
   var cave = Cave.new(seed)
@@ -154,22 +154,49 @@ test "a sinkhole too many silts up the oldest" {
   expect cave.boundary.sinkholes == sinkholes[1..]
 }
 
+// Plugs a sinkhole or lowers the river about once in so many calls, and opens one twice as often.
+fn play_with(edit cave: Cave, edit rng: Rng, rarity: Int) {
+  match rng.below(rarity) {
+    0 | 1 => cave.open_sinkhole(cave.junction_under(F32(rng.between(-50, 300))))
+    2 => cave.plug_sinkhole(rng.choice(cave.boundary.sinkholes) else 0)
+    3 => cave.lower_river(cave.boundary.river - rng.float() * 30.0)
+    else => {}
+  }
+}
+
 test "however it's played with, water only leaves by the springs" {
   set_time_limit(2m)
   seed = u16(each(5, 6, 7))
   var cave = rainy_cave(seed), rng = random.new(seed)
   for _ in 0..500 {
-    match rng.below(60) {
-      0 | 1 => cave.open_sinkhole(cave.junction_under(F32(rng.between(-50, 300))))
-      2 => cave.plug_sinkhole(rng.choice(cave.boundary.sinkholes) else 0)
-      3 => cave.lower_river(cave.boundary.river - rng.float() * 30.0)
-      else => {}
-    }
-
+    play_with(edit cave, edit rng, rarity: 60)
     cave.step()
     expect cave.table.heads.all(head => -20.0 < head < 130.0)
     for junction, water in cave.flow.water {
       expect water == 0 or cave.boundary.has_spring_at(junction, cave.network)
     }
+  }
+}
+
+// The most by which any joint's water is more than its width and its fall can carry, as a fraction
+// of one sinkhole's rain. Uphill, a joint can carry nothing.
+fn worst_overload(cave: Cave, channels: Channels) -> F64 {
+  overloads = cave.flow.currents.map(current => {
+    carried = channels.flow(current.branch.joint, current.from, current.branch.to, cave.table.heads)
+    F64(current.water) / F64(full_stream) - carried
+  })
+
+  overloads.max() else panic("there are currents")
+}
+
+test "however it's played with, no stream is sent uphill, or down a joint too narrow for it" {
+  set_time_limit(3m)
+  seed = u16(each(0..6))
+  var cave = rainy_cave(seed), rng = random.new(seed)
+  for _ in 0..900 {
+    play_with(edit cave, edit rng, rarity: 200)
+    before = copy cave.channels
+    cave.step()
+    expect worst_overload(cave, before) < 0.15
   }
 }
