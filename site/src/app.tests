@@ -46,7 +46,9 @@ fn main_canyon(twin: World) -> Size {
 test "the first screen has sky, soil, limestone, shale, gravel and a river" {
   set_time_limit(5m)
   tab = open_world()
-  wait(1s)
+
+  // A moment later, motes run along the top lens and cast a green glow on it.
+  wait(250ms)
   draw(tab)
   layers = Strata.new(session.first_seed)
 

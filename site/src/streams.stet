@@ -1,5 +1,5 @@
-// How much water each joint has carried lately. While the water table is settling, a step's flow
-// can stray into the wrong joints, so the picture shows an average that doesn't flicker.
+// How much water each joint has carried lately. A trickle can change its way from one step to the
+// next, so the picture shows an average that doesn't flicker.
 import ./cave { Cave }
 import ./land/network { is_on_cliff }
 import ./water/chemistry { full_stream }

@@ -47,7 +47,7 @@ pub fn bite(
 // More water dissolves faster, which is how a slight lead grows. That slows to nothing as the
 // passage nears the width that suits its stream.
 fn vigor(current: Current, channels: Channels, heads: [F64]) -> F64 {
-  // While the water table is settling, a crack can be sent more than it could really carry.
+  // The water table only balances roughly, so a crack can be sent more than it could really carry.
   capacity = 2.0 * channels.flow(current.branch.joint, current.from, current.branch.to, heads)
   stream = min(F64(current.water) / F64(full_stream), capacity)
   acidity = F64(current.acid) / F64(current.water)

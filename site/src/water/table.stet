@@ -10,6 +10,11 @@ pub const river_depth = 4.0
 const storage = 1e-6
 const spring_conductance = 1e5
 
+// The table has settled once no junction is out of balance by this much of a sinkhole's rain. If it
+// hasn't after so many rounds, the next step of the cave carries on from there.
+const tolerance = 0.05
+const most_rounds = 40
+
 // Where water gets in and out: the junctions under the sinkholes, and the river's height.
 pub data Boundary { sinkholes: List<Size>, river: F64 }
 
@@ -42,9 +47,34 @@ pub fn WaterTable.pond_depth(self, sinkhole: Size, network: Network) -> F64 {
   @heads[sinkhole] - F64(network.junctions[sinkhole].y)
 }
 
-// Takes one step of Newton's method. The rock changes slowly, so one for each step of the cave is
-// enough to keep up. Each unknown is the change in a head, and each total is a junction's surplus.
+// Repeats Newton's method until the flows balance. That usually takes two rounds, but many more
+// when a passage has just filled or drained.
 pub fn WaterTable.settle(edit self, network: Network, channels: Channels, boundary: Boundary) {
+  var most_rise = 3.0
+  for round in 0..most_rounds {
+    equations = @equations(network, channels, boundary)
+
+    // A hairline's whole flow is less than the tolerance, so there's always at least one round.
+    if round > 0 and equations.totals.all(surplus => surplus.abs() < tolerance) { return }
+
+    // A full change can overshoot where a junction is just filling or draining.
+    for junction, change in @solver.solve(equations) {
+      depth = @heads[junction] - channels.floors[junction]
+      @heads[junction] += change.clamp(-depth * 0.9, most_rise)
+    }
+
+    // Otherwise the same few guesses can follow each other round and round.
+    most_rise *= 0.9
+  }
+}
+
+// Each unknown is the change in a head, and each total is a junction's surplus.
+fn WaterTable.equations(
+  self,
+  network: Network,
+  channels: Channels,
+  boundary: Boundary,
+) -> Equations {
   var equations = Equations {
     own: List.filled(@heads.size, storage),
     coefficients: List.filled(2 * network.joints.size, 0.0),
@@ -53,12 +83,7 @@ pub fn WaterTable.settle(edit self, network: Network, channels: Channels, bounda
 
   @add_joints(edit equations, network, channels)
   @add_boundary(edit equations, network, channels, boundary)
-
-  // A full step can overshoot where a junction is just filling or draining.
-  for junction, change in @solver.solve(equations) {
-    depth = @heads[junction] - channels.floors[junction]
-    @heads[junction] += change.clamp(-depth * 0.9, 3.0)
-  }
+  equations
 }
 
 fn WaterTable.add_joints(self, edit equations: Equations, network: Network, channels: Channels) {
