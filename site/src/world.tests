@@ -136,3 +136,23 @@ test "the first level keeps its stream while the river sinks, since no other way
     }
   }
 }
+
+fn tap_ground(edit world: World, x: F32) {
+  world.obey(:tap(vec2(x, world.cave.network.strata.ground_height(x))))
+}
+
+fn with_one_sinkhole(seed: u16, x: F32) -> World {
+  var world = World.new(seed)
+  for place in sinkhole_places(world) { tap_ground(edit world, place) }
+  tap_ground(edit world, x)
+  world
+}
+
+test "a spring that no crack can capture isn't said to be losing a race for ever" {
+  set_time_limit(2m)
+  var world = with_one_sinkhole(1, 183)
+  watch_until(edit world, :ripe)
+  world.obey(:deepen_valley)
+  for _ in 0..240 { world.advance(0.25) }
+  expect world.story.levels == [80.0] and world.story.chapter(world.cave) != :capturing
+}
