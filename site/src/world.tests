@@ -156,3 +156,33 @@ test "a spring that no crack can capture isn't said to be losing a race for ever
   for _ in 0..240 { world.advance(0.25) }
   expect world.story.levels == [80.0] and world.story.chapter(world.cave) != :capturing
 }
+
+// Watches for a minute, which is time enough for any chapter that promises another.
+fn expect_promise_kept(edit world: World) {
+  chapter = world.story.chapter(world.cave)
+  if chapter is not :seeping | :breakthrough | :rounding | :capturing { return }
+  for _ in 0..240 {
+    world.advance(0.25)
+    if world.story.chapter(world.cave) != chapter { return }
+  }
+
+  panic("the story is stuck at {chapter.name}")
+}
+
+test "wherever the only sinkhole is, whatever the story says is under way comes to an end" {
+  set_time_limit(3m)
+  var world = with_one_sinkhole(each(4, 12, 20), each(5, 165, 183))
+  for _ in 0..3 { expect_promise_kept(edit world) }
+  world.obey(:deepen_valley)
+  world.advance(3.0)
+  for _ in 0..3 { expect_promise_kept(edit world) }
+}
+
+test "a level whose river drops by only a few meters still finishes growing" {
+  set_time_limit(3m)
+  var world = World.new(each(8, 19, 39))
+  watch_until(edit world, :rounding)
+  world.obey(:drag_river(each(75.0, 74.0)))
+  expect_promise_kept(edit world)
+  expect world.story.chapter(world.cave) == :ripe and world.story.levels == [80.0]
+}
