@@ -1,16 +1,23 @@
 // How far the cave has got, in the terms that a caver would use.
 import ./cave { Cave, lowest_river }
 import ./land/network { is_on_cliff }
-import ./streams { Stream }
+import ./streams { Stream, at_springs }
+import ./water/table { Boundary }
 
 const years_per_step = 50
 
 // A river that drops by less than this only deepens the level that it has.
 const least_drop = 8.0
 
+// This much of one sinkhole's rain makes a stream.
+const least_outflow: F32 = 0.5
+
 // These are counted in steps since a level broke through.
 const breakthrough_steps = 110
 const ripening_steps = 340
+
+// A race for the river is normally won in about half this many steps.
+const stranding_steps = 480
 
 pub table Chapter | caption: Str {
   dry             | "No water is getting in. Click the ground to open a sinkhole."
@@ -19,19 +26,32 @@ pub table Chapter | caption: Str {
   rounding        | "Below the river’s level the passage is flooded, and opens into a round tube. Above it, streams cut canyons."
   ripe            | "This level has nearly stopped growing. Drag the river down to start another."
   capturing       | "The spring has been left hanging. Beneath the old passage, cracks are racing for the river."
+  stranded        | "The water is escaping high on the cliff, and no crack is capturing it. Open a sinkhole further from the cliff."
   finished        | "The river can cut no deeper. Each story of the cave marks a height where it rested."
 }
 
-// `levels` has the river's height when each level broke through, from the oldest.
-pub type Story { pub readonly levels: List<F64> = [], pub readonly years: Int = 0, growth: Int = 0 }
+// `levels` has the river's height when each level broke through, from the oldest. `hanging` counts
+// the steps for which a stream has missed the river, since `boundary` last changed.
+pub type Story {
+  pub readonly levels: List<F64> = [],
+  pub readonly years: Int = 0,
+  growth: Int = 0,
+  hanging: Int = 0,
+  boundary: Boundary,
+}
 
-pub fn Story.new() -> Story { Story {} }
+pub fn Story.new(cave: Cave) -> Story { Story { boundary: cave.boundary } }
 
 // Call this after each step of the cave.
 pub fn Story.follow(edit self, cave: Cave, streams: [Stream]) {
   @years += years_per_step
-  if not reaches_river(cave, streams) { return }
-  if @awaits_level(cave) {
+  is_through = comes_out_by(@level_under_way(cave) else cave.boundary.river, cave, streams)
+  is_hanging = not is_through and at_springs(streams, cave).water > least_outflow
+  @hanging = if is_hanging and cave.boundary == @boundary { @hanging + 1 } else { 0 }
+  @boundary = cave.boundary
+
+  if not is_through { return }
+  if @level_under_way(cave) is none {
     @levels.push(cave.boundary.river)
     @growth = 0
   }
@@ -39,28 +59,30 @@ pub fn Story.follow(edit self, cave: Cave, streams: [Stream]) {
   @growth += 1
 }
 
-// Whether a good part of a stream comes out by the river, through more than a crack.
-fn reaches_river(cave: Cave, streams: [Stream]) -> Bool {
+// Whether a stream comes out no more than a little above this height, through more than a crack.
+fn comes_out_by(height: F64, cave: Cave, streams: [Stream]) -> Bool {
   var outflow: F32 = 0
   for k, joint in cave.network.joints {
     if not is_on_cliff(joint.b) or cave.channels.joints[k].width < 0.5 { continue }
-    if F64(cave.network.junctions[joint.b].y) < cave.boundary.river + 4.0 {
+    if F64(cave.network.junctions[joint.b].y) < height + 4.0 {
       outflow += streams[k].water
     }
   }
 
-  outflow > 0.5
+  outflow > least_outflow
 }
 
-fn Story.awaits_level(self, cave: Cave) -> Bool {
-  latest = @levels.last() else return true
-  latest - cave.boundary.river >= least_drop
+// The latest level, unless the river has left it behind.
+fn Story.level_under_way(self, cave: Cave) -> F64? {
+  latest = try @levels.last()
+  if latest - cave.boundary.river < least_drop { latest } else { none }
 }
 
 pub fn Story.chapter(self, cave: Cave) -> Chapter {
   if cave.boundary.sinkholes.is_empty() { return :dry }
+  if @hanging >= stranding_steps { return :stranded }
   if @levels.is_empty() { return :seeping }
-  if @awaits_level(cave) { return :capturing }
+  if @level_under_way(cave) is none { return :capturing }
   if @growth < breakthrough_steps { return :breakthrough }
   if @growth < ripening_steps { return :rounding }
   if cave.boundary.river > lowest_river { :ripe } else { :finished }

@@ -27,7 +27,7 @@ pub type World {
   pub readonly funnels: List<Funnel> = [],
   pub readonly motes: Motes,
   pub readonly party: Party = Party.new(),
-  pub readonly story: Story = Story.new(),
+  pub readonly story: Story,
   pub readonly time: F64 = 0.0,
   steps_due: F64 = 0.0,
   descent: Descent = Descent { goal: highest_river, speed: 0.0 },
@@ -48,7 +48,12 @@ pub fn World.new(seed: u16) -> World {
   var specks = Motes.new()
   specks.learn_ways(young)
   for _ in 0..60 { specks.advance(young, 0.1) }
-  World { streams: List.filled(young.network.joints.size, Stream {}), motes: specks, cave: young }
+  World {
+    streams: List.filled(young.network.joints.size, Stream {}),
+    motes: specks,
+    story: Story.new(young),
+    cave: young,
+  }
 }
 
 // `pace` speeds up or stops the dissolving. Whatever else moves keeps its own time.

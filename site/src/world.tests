@@ -163,10 +163,10 @@ fn expect_promise_kept(edit world: World) {
   if chapter is not :seeping | :breakthrough | :rounding | :capturing { return }
   for _ in 0..240 {
     world.advance(0.25)
-    if world.story.chapter(world.cave) != chapter { return }
+    if world.story.chapter(world.cave) != chapter { break }
   }
 
-  panic("the story is stuck at {chapter.name}")
+  expect world.story.chapter(world.cave) != chapter
 }
 
 test "wherever the only sinkhole is, whatever the story says is under way comes to an end" {
@@ -185,4 +185,15 @@ test "a level whose river drops by only a few meters still finishes growing" {
   world.obey(:drag_river(each(75.0, 74.0)))
   expect_promise_kept(edit world)
   expect world.story.chapter(world.cave) == :ripe and world.story.levels == [80.0]
+}
+
+test "a stranded stream is said to be so, and a sinkhole further inland then starts the next level" {
+  set_time_limit(2m)
+  var world = with_one_sinkhole(1, 183)
+  watch_until(edit world, :ripe)
+  world.obey(:deepen_valley)
+  watch_until(edit world, :stranded)
+  tap_ground(edit world, 100)
+  expect next_chapter(edit world) == :capturing
+  expect next_chapter(edit world) == :breakthrough and world.story.levels == [80.0, 58.0]
 }
