@@ -153,7 +153,7 @@ test "a spring that no crack can capture isn't said to be losing a race for ever
   var world = with_one_sinkhole(1, 183)
   watch_until(edit world, :ripe)
   world.obey(:deepen_valley)
-  for _ in 0..240 { world.advance(0.25) }
+  watch(edit world, 60)
   expect world.story.levels == [80.0] and world.story.chapter(world.cave) != :capturing
 }
 
@@ -196,4 +196,19 @@ test "a stranded stream is said to be so, and a sinkhole further inland then sta
   tap_ground(edit world, 100)
   expect next_chapter(edit world) == :capturing
   expect next_chapter(edit world) == :breakthrough and world.story.levels == [80.0, 58.0]
+}
+
+fn watch(edit world: World, seconds: Int) {
+  for _ in 0..seconds * 4 { world.advance(0.25) }
+}
+
+test "a small drop and then a large one make no level at a height that the river only passed" {
+  set_time_limit(2m)
+  var world = World.new(3)
+  watch_until(edit world, :ripe)
+  world.obey(:drag_river(73.0))
+  watch(edit world, 20)
+  world.obey(:deepen_valley)
+  watch(edit world, 20)
+  expect world.story.levels == [80.0, 51.0]
 }
