@@ -1,3 +1,4 @@
+import random
 import shading { vec2 }
 import ./story { Chapter }
 
@@ -211,4 +212,24 @@ test "a small drop and then a large one make no level at a height that the river
   world.obey(:deepen_valley)
   watch(edit world, 20)
   expect world.story.levels == [80.0, 51.0]
+}
+
+test "however the river is lowered, each level is at a height where it rested" {
+  set_time_limit(3m)
+  seed = u16(each(0..6))
+  var world = World.new(seed), rng = random.new(seed), rests: List<F64> = [highest_river]
+  watch(edit world, rng.between(10, 25))
+  for _ in 0..5 {
+    world.obey(:drag_river(world.cave.boundary.river - rng.float() * 8.0))
+    watch(edit world, rng.between(3, 12))
+    rests.push(world.cave.boundary.river)
+    if rng.chance(0.5) {
+      world.obey(:deepen_valley)
+      watch(edit world, rng.between(6, 15))
+      rests.push(world.cave.boundary.river)
+    }
+  }
+
+  expect world.story.levels.size >= 2
+  for level in world.story.levels { expect rests.has(level) }
 }
