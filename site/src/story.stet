@@ -9,6 +9,9 @@ const years_per_step = 50
 // A river that drops by less than this only deepens the level that it has.
 const least_drop = 8.0
 
+// A river that hasn't been still for this many steps is only passing, and makes no level.
+const least_rest = 24
+
 // This much of one sinkhole's rain makes a stream.
 const least_outflow: F32 = 0.5
 
@@ -30,12 +33,14 @@ pub table Chapter | caption: Str {
   finished        | "The river can cut no deeper. Each story of the cave marks a height where it rested."
 }
 
-// `levels` has the river's height when each level broke through, from the oldest. `hanging` counts
-// the steps for which a stream has missed the river, since `boundary` last changed.
+// `levels` has the river's height when each level broke through, from the oldest. `rest` counts the
+// steps since the river last moved, and `hanging` those for which a stream has missed it, since
+// `boundary` last changed.
 pub type Story {
   pub readonly levels: List<F64> = [],
   pub readonly years: Int = 0,
   growth: Int = 0,
+  rest: Int = 0,
   hanging: Int = 0,
   boundary: Boundary,
 }
@@ -48,10 +53,12 @@ pub fn Story.follow(edit self, cave: Cave, streams: [Stream]) {
   is_through = comes_out_by(@level_under_way(cave) else cave.boundary.river, cave, streams)
   is_hanging = not is_through and at_springs(streams, cave).water > least_outflow
   @hanging = if is_hanging and cave.boundary == @boundary { @hanging + 1 } else { 0 }
+  @rest = if cave.boundary.river == @boundary.river { @rest + 1 } else { 0 }
   @boundary = cave.boundary
 
   if not is_through { return }
   if @level_under_way(cave) is none {
+    if @rest < least_rest { return }
     @levels.push(cave.boundary.river)
     @growth = 0
   }
