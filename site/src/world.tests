@@ -15,6 +15,22 @@ test "a tap on the ground opens a sinkhole there, and another plugs it" {
   expect sinkhole_places(world) == before
 }
 
+test "a tap on the edge of one sinkhole doesn't plug its neighbor" {
+  var world = World.new(3)
+  tap_ground(edit world, 99)
+  [far, neighbor, tapped] = sinkhole_places(world) else panic("there are three")
+  tap_ground(edit world, tapped - 2)
+  expect sinkhole_places(world) == [far, neighbor]
+}
+
+test "a tap on the bare ground by the cliff doesn't plug a sinkhole 20 m away" {
+  var world = World.new(3)
+  tap_ground(edit world, 177)
+  before = sinkhole_places(world)
+  tap_ground(edit world, 197)
+  expect before.all(x => sinkhole_places(world).has(x))
+}
+
 test "a tap deep in the rock, or in the valley, does nothing" {
   var world = World.new(3)
   world.obey(:tap(each(vec2(150, 60), vec2(230, 110), vec2(-40, 105))))
