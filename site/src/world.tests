@@ -1,5 +1,6 @@
 import random
 import shading { vec2 }
+import ./cave { most_sinkholes }
 import ./story { Chapter }
 
 fn sinkhole_places(world: World) -> List<F32> {
@@ -29,6 +30,23 @@ test "a tap on the bare ground by the cliff doesn't plug a sinkhole 20 m away" {
   before = sinkhole_places(world)
   tap_ground(edit world, 197)
   expect before.all(x => sinkhole_places(world).has(x))
+}
+
+test "a tap plugs just the sinkhole that it's in, and anywhere else it opens one nearby" {
+  var world = World.new(u16(each(0..4))), rng = random.new(1)
+  for _ in 0..500 {
+    (x, before) = (F32(rng.float() * 204.0 - 7.0), sinkhole_places(world))
+    tap_ground(edit world, x)
+    after = sinkhole_places(world)
+    nearest = before.min_by(other => (other - x).abs()) else 999
+    if (nearest - x).abs() < funnels.radius {
+      expect after == before.filter(other => other != nearest)
+    } else {
+      // None can open at the very ends of the plateau, and a seventh silts up the oldest.
+      expect after.any(other => (other - x).abs() < if 3 < x < 182 { 2.5 } else { 17 })
+      expect before[before.size / most_sinkholes..].all(other => after.has(other))
+    }
+  }
 }
 
 test "a tap deep in the rock, or in the valley, does nothing" {
