@@ -98,12 +98,15 @@ pub fn is_on_plateau(place: Vec2, strata: Strata) -> Bool {
 pub fn is_in_valley(place: Vec2) -> Bool { place.x > cliff_x(place.y) and place.y < 105 }
 
 fn World.toggle_sinkhole(edit self, x: F32) {
-  junction = @cave.junction_under(x)
   junctions = @cave.network.junctions
-  near = @cave.boundary.sinkholes.first_where(
-    other => (junctions[other].x - junctions[junction].x).abs() < funnels.radius
-  )
-  if near is some(existing) { @cave.plug_sinkhole(existing) } else { @cave.open_sinkhole(junction) }
+  tapped = @cave.boundary.sinkholes
+    .filter(sinkhole => (junctions[sinkhole].x - x).abs() < funnels.radius)
+    .min_by(sinkhole => (junctions[sinkhole].x - x).abs())
+  if tapped is some(existing) {
+    @cave.plug_sinkhole(existing)
+  } else {
+    @cave.open_sinkhole(@cave.junction_under(x))
+  }
 }
 
 // The junction under the ground that's furthest from any sinkhole.
