@@ -241,6 +241,16 @@ test "the lamp lights the passage that it's in, and not one far away" {
   expect (color_at(tab, canyon).r - unlit.r).abs() < 10
 }
 
+test "the lamp is lit in the limestone at the cliff's top, and not in the sky beside it" {
+  set_time_limit(5m)
+  tab = open_world()
+  wait(1s)
+  place = each(vec2(194, 102), vec2(240, 108))
+  point_at(tab, place)
+  wait(250ms)
+  expect tab.attribute(css("canvas"), "class") == if place.x < 200 { "rock" } else { "sky" }
+}
+
 test "the notebook describes the passage at the lamp, until the water leaves it for good" {
   set_time_limit(5m)
   tab = open_world()

@@ -55,6 +55,13 @@ test "a tap deep in the rock, or in the valley, does nothing" {
   expect sinkhole_places(world) == sinkhole_places(World.new(3))
 }
 
+test "a tap on the shaft under a sinkhole doesn't plug it" {
+  var world = World.new(3)
+  before = sinkhole_places(world)
+  world.obey(:tap(world.cave.network.junctions[world.cave.boundary.sinkholes[0]] - vec2(0, 2)))
+  expect sinkhole_places(world) == before
+}
+
 // Runs the world until its story reaches another chapter, and returns that.
 fn next_chapter(edit world: World) -> Chapter {
   before = world.story.chapter(world.cave)
