@@ -3,6 +3,7 @@ import shading { Vec2, vec2 }
 import extra/gestures
 import ./camera { Camera }
 import ./lamp { Lamp }
+import ./land/strata { cliff_x }
 import ./report { Report }
 import ./survey { Survey }
 import ./world { Request, World, is_in_valley, is_on_plateau }
@@ -137,5 +138,5 @@ fn region_at(place: Vec2, world: World) -> Region {
   if is_in_valley(place) { return :valley }
   strata = world.cave.network.strata
   if is_on_plateau(place, strata) { return :plateau }
-  if place.y < strata.ground_height(place.x) { :rock } else { :sky }
+  if place.x <= cliff_x(place.y) and place.y < strata.ground_height(place.x) { :rock } else { :sky }
 }

@@ -1,4 +1,4 @@
-import ./land/strata { bed_count, cliff_x }
+import ./land/strata { bed_count }
 
 // What's drawn at a place, if it's well away from any edge. This unfolds the beds, as shaders do.
 fn scenery_at(place: Vec2, world: World) -> Region? {

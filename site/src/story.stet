@@ -71,9 +71,7 @@ fn comes_out_by(height: F64, cave: Cave, streams: [Stream]) -> Bool {
   var outflow: F32 = 0
   for k, joint in cave.network.joints {
     if not is_on_cliff(joint.b) or cave.channels.joints[k].width < 0.5 { continue }
-    if F64(cave.network.junctions[joint.b].y) < height + 4.0 {
-      outflow += streams[k].water
-    }
+    if F64(cave.network.junctions[joint.b].y) < height + 4.0 { outflow += streams[k].water }
   }
 
   outflow > least_outflow

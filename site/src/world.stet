@@ -3,7 +3,7 @@ import shading { Vec2 }
 import ./cave { Cave, highest_river }
 import ./cavers { Party }
 import ./funnels { Funnel }
-import ./land/strata { Strata, cliff_x }
+import ./land/strata { Strata, bed_count, cliff_x }
 import ./land/terraces { Stands }
 import ./motes { Motes }
 import ./story { Story }
@@ -90,9 +90,10 @@ pub fn World.obey(edit self, request: Request) {
   }
 }
 
-// The soil, and the air just above it.
+// The soil, down to the very bottom of a sinkhole, and the air just above it.
 pub fn is_on_plateau(place: Vec2, strata: Strata) -> Bool {
-  -8 < place.x < cliff_x(place.y) and -9 < place.y - strata.ground_height(place.x) < 14
+  -8 < place.x < cliff_x(place.y)
+    and strata.plane_height(bed_count, place.x) - 1 < place.y < strata.ground_height(place.x) + 14
 }
 
 pub fn is_in_valley(place: Vec2) -> Bool { place.x > cliff_x(place.y) and place.y < 105 }
