@@ -274,3 +274,12 @@ test "however the river is lowered, each level is at a height where it rested" {
   expect world.story.levels.size >= 2
   for level in world.story.levels { expect rests.has(level) }
 }
+
+test "asking to lower the river doesn't stop it short of where it has just been dragged" {
+  var world = World.new(3)
+  world.obey(:drag_river(20.0))
+  world.advance(0.5, pace: 0.0)
+  world.obey(:deepen_valley)
+  world.advance(10.0, pace: 0.0)
+  expect world.cave.boundary.river == 20.0
+}
