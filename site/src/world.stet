@@ -82,6 +82,9 @@ pub fn World.advance(edit self, seconds: F64, pace: F64 = 1.0) {
 }
 
 pub fn World.obey(edit self, request: Request) {
+  // Only someone who takes hold of the river can stop it short of where it was going.
+  claim request is :drag_river(_) or not (@descent.goal > old @descent.goal)
+
   match request {
     :tap(place) => if is_on_plateau(place, @cave.network.strata) { @toggle_sinkhole(place.x) }
     :add_sinkhole => @cave.open_sinkhole(@driest_place())
