@@ -89,7 +89,10 @@ pub fn World.obey(edit self, request: Request) {
     :tap(place) => if is_on_plateau(place, @cave.network.strata) { @toggle_sinkhole(place.x) }
     :add_sinkhole => @cave.open_sinkhole(@driest_place())
     :drag_river(height) => @descent = Descent { goal: height, speed: 30.0 }
-    :deepen_valley => @descent = Descent { goal: @cave.boundary.river - valley_drop, speed: 8.0 }
+    :deepen_valley => {
+      goal = @cave.boundary.river - valley_drop
+      if goal < @descent.goal { @descent = Descent { goal, speed: 8.0 } }
+    }
   }
 }
 
