@@ -7,6 +7,26 @@ fn sinkhole_places(world: World) -> List<F32> {
   world.cave.boundary.sinkholes.map(junction => world.cave.network.junctions[junction].x)
 }
 
+fn tap_ground(edit world: World, x: F32) {
+  world.obey(:tap(vec2(x, world.cave.network.strata.ground_height(x))))
+}
+
+fn with_one_sinkhole(seed: u16, x: F32) -> World {
+  var world = World.new(seed)
+  for place in sinkhole_places(world) { tap_ground(edit world, place) }
+  tap_ground(edit world, x)
+  world
+}
+
+fn watch(edit world: World, seconds: Int) {
+  for _ in 0..seconds * 4 { world.advance(0.25) }
+}
+
+fn watch_until(edit world: World, chapter: Chapter) {
+  while world.story.chapter(world.cave) != chapter and world.time < 240.0 { world.advance(0.25) }
+  expect world.story.chapter(world.cave) == chapter
+}
+
 test "a tap on the ground opens a sinkhole there, and another plugs it" {
   var world = World.new(3)
   before = sinkhole_places(world)
@@ -150,11 +170,6 @@ test "a paused cave doesn't change, even as the river is lowered and a sinkhole 
   expect world.cave.rock.passages == before.rock.passages
 }
 
-fn watch_until(edit world: World, chapter: Chapter) {
-  while world.story.chapter(world.cave) != chapter and world.time < 240.0 { world.advance(0.25) }
-  expect world.story.chapter(world.cave) == chapter
-}
-
 test "the first level keeps its stream while the river sinks, since no other way is open yet" {
   set_time_limit(2m)
   var world = World.new(3)
@@ -177,17 +192,6 @@ test "the first level keeps its stream while the river sinks, since no other way
       expect not world.cave.rock.passages[joint].is_abandoned(water)
     }
   }
-}
-
-fn tap_ground(edit world: World, x: F32) {
-  world.obey(:tap(vec2(x, world.cave.network.strata.ground_height(x))))
-}
-
-fn with_one_sinkhole(seed: u16, x: F32) -> World {
-  var world = World.new(seed)
-  for place in sinkhole_places(world) { tap_ground(edit world, place) }
-  tap_ground(edit world, x)
-  world
 }
 
 test "a spring that no crack can capture isn't said to be losing a race for ever" {
@@ -238,10 +242,6 @@ test "a stranded stream is said to be so, and a sinkhole further inland then sta
   tap_ground(edit world, 100)
   expect next_chapter(edit world) == :capturing
   expect next_chapter(edit world) == :breakthrough and world.story.levels == [80.0, 58.0]
-}
-
-fn watch(edit world: World, seconds: Int) {
-  for _ in 0..seconds * 4 { world.advance(0.25) }
 }
 
 test "a small drop and then a large one make no level at a height that the river only passed" {
