@@ -1,4 +1,4 @@
-// Buttons for all that the pointer can do to the world, and for the passing of time.
+// Buttons for changing the world, and for the passing of time.
 import icons { Icon }
 import extra/zoomable/buttons
 import ../camera { most_zoom }
