@@ -11,6 +11,9 @@ import ./water/chemistry { full_stream }
 const motes_per_second = 30.0
 const most_motes = 3600
 
+// Once no water is getting in, the motes die out over this many seconds.
+const draining_seconds: F32 = 2.5
+
 // A mote swims straight from `at` to `goal`, which is beside `junction`. `lane` is its place across
 // the water, from 0 at the bottom to 1 at the top. It has `life` seconds to reach a spring.
 pub data Mote {
@@ -60,6 +63,10 @@ pub fn Motes.advance(edit self, cave: Cave, seconds: F64) {
   }
 
   for edit mote in @all {
+    if cave.boundary.sinkholes.is_empty() {
+      mote.life = min(mote.life, mote.lane * draining_seconds)
+    }
+
     var seconds_left = F32(seconds)
     mote.life -= seconds_left
     while mote.life > 0 and mote.swim(edit seconds_left) {

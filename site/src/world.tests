@@ -115,6 +115,21 @@ test "with every sinkhole plugged, the story says that no water gets in" {
   expect world.story.chapter(world.cave) == :dry
 }
 
+test "the motes are gone within 3 seconds of the last sinkhole being plugged, at any speed" {
+  set_time_limit(2m)
+  var world = World.new(3)
+  watch(edit world, 33)
+  [first, last] = sinkhole_places(world) else panic("there are two")
+  tap_ground(edit world, first)
+  watch(edit world, 3)
+  expect world.motes.all.size > 100
+
+  tap_ground(edit world, last)
+  pace = each(0.0, 1.0, 3.0)
+  for _ in 0..12 { world.advance(0.25, pace: pace) }
+  expect world.motes.all.is_empty()
+}
+
 test "an added sinkhole goes where there's the most room" {
   var world = World.new(3)
   world.obey(:add_sinkhole)
