@@ -60,6 +60,7 @@ footer {
 .notebook h2 { margin: 0; font-size: 1.3rem; font-weight: 500; }
 .notebook p { margin: 0 0 0.3rem; font-size: 0.88rem; line-height: 1.3; color: #c4b8ad; }
 .notebook .size { color: #f0c584; }
+.notebook .date { margin: 0; font-style: italic; color: #e9d6b4; }
 .notebook .wet { color: #62dcc0; }
 .air { fill: #e9b468; }
 .water { fill: #18a8a4; }

@@ -130,7 +130,7 @@ fn follow_pointer(world: World, seconds: F64) {
   @region = if place is some(seen) { region_at(seen, world) } else { :sky }
   underground = if @region == :rock { place } else { none }
   @lamp.follow(underground, F32(seconds))
-  @survey = if underground is some(lit) { Survey.near(lit, world.cave) } else { none }
+  @survey = if underground is some(lit) { Survey.near(lit, world.cave, world.logbook) } else { none }
   if @survey is not none { @has_surveyed = true }
 }
 

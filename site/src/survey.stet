@@ -4,6 +4,7 @@ import ./cave { Cave }
 import ./land/network { Joint }
 import ./land/shape { Shape }
 import ./lines { distance_to_line }
+import ./logbook { Logbook, Opening }
 import ./report { passable_width }
 import ./surfaces
 import ./water/chemistry { full_stream }
@@ -20,14 +21,19 @@ pub table Kind | title: Str | origin: Str {
 }
 
 // `stream` is a fraction of one sinkhole's rain, and `water_depth` is measured from the floor.
-pub data Survey { kind: Kind, shape: Shape, stream: F64, water_depth: F64, is_abandoned: Bool }
+pub data Survey {
+  kind: Kind,
+  shape: Shape,
+  stream: F64,
+  water_depth: F64,
+  opening: Opening?,
+  abandoned_since: Int?,
+}
 
-pub fn Survey.near(place: Vec2, cave: Cave) -> Survey? {
+pub fn Survey.near(place: Vec2, cave: Cave, logbook: Logbook) -> Survey? {
   k = try nearest_passage(place, cave)
   (joint, form) = (cave.network.joints[k], cave.channels.joints[k].shape)
-  water =
-    cave.flow.currents.sum(current => if current.branch.joint == k { current.water } else { 0 })
-  stream = F64(water) / F64(full_stream)
+  stream = F64(logbook.water[k]) / F64(full_stream)
   levels = surfaces.levels(cave, k, F32(stream))
   surface = F64(max((levels.ends.x + levels.ends.y) / 2, levels.pool))
   floor =
@@ -37,7 +43,8 @@ pub fn Survey.near(place: Vec2, cave: Cave) -> Survey? {
     shape: form,
     stream,
     water_depth: (surface - floor).clamp(0.0, form.height()),
-    is_abandoned: cave.rock.passages[k].is_abandoned(water),
+    opening: logbook.openings[k],
+    abandoned_since: logbook.abandoned_since[k],
   }
 }
 
@@ -87,11 +94,22 @@ pub fn Survey.size(self) -> Text {
 fn meters(length: F64) -> Text { "{length.to_fixed(1)} m" }
 
 pub fn Survey.condition(self) -> Text {
-  if @is_abandoned { return "Abandoned, so it keeps its shape." }
+  if @abandoned_since is not none { return "Abandoned, so it keeps its shape." }
   carrying = "{max(@stream * 100.0, 1.0).to_fixed(0)}% of a sinkhole’s rain"
   if @water_depth >= @shape.height() {
     "Flooded, with {carrying}."
   } else {
     "A stream of {carrying}."
   }
+}
+
+pub fn Survey.dates(self) -> List<Text> {
+  var lines = List<Text>()
+  if @opening is some(opening) {
+    river = opening.river.round().to_fixed(0)
+    lines.push("Opened in year {opening.year.with_commas()}, with the river at {river} m")
+  }
+
+  if @abandoned_since is some(year) { lines.push("Abandoned since year {year.with_commas()}") }
+  lines
 }

@@ -17,14 +17,20 @@ test "a survey gives a passage's size, and says what the water is doing" {
     shape: shape_of(1.5, 2.0),
     stream: 0.42,
     water_depth: 0.5,
-    is_abandoned: false,
+    opening: none,
+    abandoned_since: none,
   }
 
   expect stream.size() == "3.0 m across, with a slot 2.0 m deep"
   expect stream.condition() == "A stream of 42% of a sinkhole’s rain."
   expect Survey { ..stream, water_depth: 5.0 }.condition()
     == "Flooded, with 42% of a sinkhole’s rain."
-  expect Survey { ..stream, is_abandoned: true }.condition() == "Abandoned, so it keeps its shape."
+  expect Survey { ..stream, abandoned_since: 50 }.condition() == "Abandoned, so it keeps its shape."
+
+  expect stream.dates().is_empty()
+  expect Survey { ..stream, abandoned_since: 1050 }.dates() == ["Abandoned since year 1,050"]
+  opening = Opening { year: 30_250, river: each(57.5, 58.0, 58.49) }
+  expect Survey { ..stream, opening }.dates() == ["Opened in year 30,250, with the river at 58 m"]
 }
 
-expect Survey.near(vec2(100, 50), Cave.new(1)) is none
+expect Survey.near(vec2(100, 50), Cave.new(1), Logbook.new(Cave.new(1))) is none

@@ -5,6 +5,7 @@ import ./cavers { Party }
 import ./funnels { Funnel }
 import ./land/strata { Strata, bed_count, cliff_x }
 import ./land/terraces { Stands }
+import ./logbook { Logbook }
 import ./motes { Motes }
 import ./story { Story }
 import ./streams { Stream }
@@ -28,6 +29,7 @@ pub type World {
   pub readonly motes: Motes,
   pub readonly party: Party = Party.new(),
   pub readonly story: Story,
+  pub readonly logbook: Logbook,
   pub readonly time: F64 = 0.0,
   steps_due: F64 = 0.0,
   descent: Descent = Descent { goal: highest_river, speed: 0.0 },
@@ -52,6 +54,7 @@ pub fn World.new(seed: u16) -> World {
     streams: List.filled(young.network.joints.size, Stream {}),
     motes: specks,
     story: Story.new(young),
+    logbook: Logbook.new(young),
     cave: young,
   }
 }
@@ -74,6 +77,7 @@ pub fn World.advance(edit self, seconds: F64, pace: F64 = 1.0) {
     @cave.step()
     streams.follow(edit @streams, @cave)
     @story.follow(@cave, @streams)
+    @logbook.follow(@cave, @story.years)
     @motes.learn_ways(@cave)
   }
 

@@ -1,14 +1,11 @@
 import random
 import shading { vec2 }
 import ./cave { most_sinkholes }
+import ./playing { tap_ground }
 import ./story { Chapter }
 
 fn sinkhole_places(world: World) -> List<F32> {
   world.cave.boundary.sinkholes.map(junction => world.cave.network.junctions[junction].x)
-}
-
-fn tap_ground(edit world: World, x: F32) {
-  world.obey(:tap(vec2(x, world.cave.network.strata.ground_height(x))))
 }
 
 fn with_one_sinkhole(seed: u16, x: F32) -> World {

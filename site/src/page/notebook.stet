@@ -8,7 +8,8 @@ pub view Notebook(survey: Survey) {
       <h2>{survey.kind.title}</h2>
       <p class="size">{survey.size()}</p>
       <p>{survey.kind.origin}</p>
-      <p class="condition" class.wet={not survey.is_abandoned}>{survey.condition()}</p>
+      <p class="condition" class.wet={survey.abandoned_since is none}>{survey.condition()}</p>
+      for line in survey.dates() { <p class="date">{line}</p> }
     </div>
   </aside>
 }

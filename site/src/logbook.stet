@@ -1,0 +1,44 @@
+// When each passage opened, and when the water left it.
+import ./cave { Cave }
+import ./report { passable_width }
+import ./rules/rock { Amount }
+
+// `river` is the river's height in that year.
+pub data Opening { year: Int, river: F64 }
+
+// Each list has an entry for each joint. `water` is what ran through it in the latest step.
+pub type Logbook {
+  pub readonly water: List<Amount>,
+  pub readonly openings: List<Opening?>,
+  pub readonly abandoned_since: List<Int?>,
+}
+
+pub fn Logbook.new(cave: Cave) -> Logbook {
+  size = cave.network.joints.size
+  var logbook = Logbook {
+    water: List.filled(size, 0),
+    openings: List.filled(size, none),
+    abandoned_since: List.filled(size, none),
+  }
+
+  logbook.follow(cave, 0)
+  logbook
+}
+
+// Call this after each step of the cave.
+pub fn Logbook.follow(edit self, cave: Cave, year: Int) {
+  @water.fill(0)
+  for current in cave.flow.currents { @water[current.branch.joint] += current.water }
+
+  for k, channel in cave.channels.joints {
+    if @openings[k] is none and channel.width >= passable_width {
+      @openings[k] = Opening { year, river: cave.boundary.river }
+    }
+
+    if not cave.rock.passages[k].is_abandoned(@water[k]) {
+      @abandoned_since[k] = none
+    } else if @abandoned_since[k] is none {
+      @abandoned_since[k] = year
+    }
+  }
+}
