@@ -6,6 +6,7 @@ import ./rules/flow {
   Flow, divides_by_ease, entering, favors_easier_routes, is_no_narrower, leaving,
 }
 import ./rules/rock { Amount, Passage, Rock }
+import ./snapshot { Snapshot }
 import ./water/channels { Channels }
 import ./water/chemistry { full_stream }
 import ./water/routes
@@ -117,6 +118,24 @@ pub fn Cave.new(seed: u16) -> Cave {
     flow: Flow.new(List.filled(joints.junctions.size, 0)),
     rock: limestone,
     network: joints,
+  }
+}
+
+// A copy of this cave as it was when the snapshot was taken. As in a new cave, `flow` is empty.
+pub fn Cave.rewound(self, snapshot: Snapshot) -> Cave {
+  proved require snapshot.leads_to(self)
+  claim snapshot.is_of(result) and @grew_from(result)
+
+  limestone = @rock.rewound(snapshot.passages())
+  passages = Channels.new(@network, limestone)
+  proof walls_spare_shale(@network, limestone, passages)
+  Cave {
+    network: @network,
+    rock: limestone,
+    channels: passages,
+    table: @table.with_heads(snapshot.heads),
+    flow: Flow.new(List.filled(@network.junctions.size, 0)),
+    boundary: snapshot.boundary,
   }
 }
 

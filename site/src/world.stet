@@ -3,6 +3,7 @@ import shading { Vec2 }
 import ./cave { Cave, highest_river }
 import ./cavers { Party }
 import ./funnels { Funnel }
+import ./history { History }
 import ./land/strata { Strata, bed_count, cliff_x }
 import ./land/terraces { Stands }
 import ./logbook { Logbook }
@@ -30,6 +31,7 @@ pub type World {
   pub readonly party: Party = Party.new(),
   pub readonly story: Story,
   pub readonly logbook: Logbook,
+  pub readonly history: History = History.new(),
   pub readonly time: F64 = 0.0,
   steps_due: F64 = 0.0,
   descent: Descent = Descent { goal: highest_river, speed: 0.0 },
@@ -50,12 +52,28 @@ pub fn World.new(seed: u16) -> World {
   var specks = Motes.new()
   specks.learn_ways(young)
   for _ in 0..60 { specks.advance(young, 0.1) }
-  World {
+  var world = World {
     streams: List.filled(young.network.joints.size, Stream {}),
     motes: specks,
     story: Story.new(young),
     logbook: Logbook.new(young),
     cave: young,
+  }
+
+  world.history.follow(world.cave, world.streams, world.story, world.logbook)
+  world
+}
+
+// A copy of the world as it was at one of its moments, with no motes, cavers or history of its own.
+pub fn World.at_moment(self, number: Size) -> World {
+  moment = @history.moments[number]
+  World {
+    cave: @cave.rewound(moment.snapshot),
+    streams: moment.streams(),
+    funnels: moment.snapshot.boundary.sinkholes.map(junction => Funnel { junction, openness: 1 }),
+    motes: Motes.new(),
+    story: moment.story,
+    logbook: moment.logbook,
   }
 }
 
@@ -78,6 +96,7 @@ pub fn World.advance(edit self, seconds: F64, pace: F64 = 1.0) {
     streams.follow(edit @streams, @cave)
     @story.follow(@cave, @streams)
     @logbook.follow(@cave, @story.years)
+    @history.follow(@cave, @streams, @story, @logbook)
     @motes.learn_ways(@cave)
   }
 

@@ -52,6 +52,15 @@ pub fn Rock.new(take walls: List<Wall>) -> Rock {
   Rock { passages: List.filled(walls.size, Passage {}), walls }
 }
 
+// A copy of this rock from when its passages were smaller.
+pub fn Rock.rewound(self, take passages: List<Passage>) -> Rock {
+  proved require passages.size == @passages.size
+  proved require every joint, passage in passages { @passages[joint].contains(passage) }
+  claim result.walls == @walls and result.passages == passages
+
+  Rock { walls: @walls, acid_spent: passages.sum(Passage.volume), passages }
+}
+
 // How much more of a joint's rock can go in this form.
 pub fn Rock.room(self, joint: Size, form: Form) -> Amount {
   :limestone(fullest) = @walls[joint] else return 0

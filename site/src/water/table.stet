@@ -37,6 +37,10 @@ pub fn WaterTable.new(network: Network, river: F64) -> WaterTable {
   }
 }
 
+pub fn WaterTable.with_heads(self, take heads: List<F64>) -> WaterTable {
+  WaterTable { heads, solver: @solver }
+}
+
 // The share of its rain that a sinkhole swallows. If the cracks can't keep up, it fills to a pond,
 // and the rest runs off over the ground.
 pub fn WaterTable.intake(self, sinkhole: Size, network: Network) -> F64 {

@@ -1,0 +1,69 @@
+// The moments that can be looked back at.
+import ./cave { Cave }
+import ./logbook { Logbook }
+import ./snapshot { Snapshot }
+import ./story { Story }
+import ./streams { Stream }
+
+const years_between_moments = 1000
+
+// After this year the moments are thinned to so many, besides the levels'.
+const last_full_year = 200_000
+const most_late_moments = 50
+
+// The world just after a step. `water` and `acid` are its streams, as lists of numbers to save
+// room.
+pub data Moment {
+  snapshot: Snapshot,
+  story: Story,
+  logbook: Logbook,
+  water: List<F32>,
+  acid: List<F32>,
+  names_level: Bool = false,
+}
+
+fn Moment.new(cave: Cave, streams: [Stream], story: Story, logbook: Logbook) -> Moment {
+  Moment {
+    snapshot: Snapshot.new(cave),
+    story,
+    logbook,
+    water: streams.map(stream => stream.water),
+    acid: streams.map(stream => stream.acid),
+  }
+}
+
+pub fn Moment.year(self) -> Int { @story.years }
+
+pub fn Moment.streams(self) -> List<Stream> {
+  List.filled_by(@water.size, k => Stream { water: @water[k], acid: @acid[k] })
+}
+
+// `moments` go from the oldest. `late_spacing` is the years between those that are thinned.
+pub type History {
+  pub readonly moments: List<Moment> = [],
+  late_spacing: Int = years_between_moments,
+}
+
+pub fn History.new() -> History { History {} }
+
+// Call this at year 0, and after each step of the cave.
+pub fn History.follow(edit self, cave: Cave, streams: [Stream], story: Story, logbook: Logbook) {
+  if story.years - last_full_year > @late_spacing * most_late_moments {
+    @late_spacing *= 2
+    spacing = @late_spacing
+    @moments.retain(moment => moment.names_level or is_due(moment.year(), spacing))
+  }
+
+  names_level = story.levels.size > (@moments.last()?.story.levels.size else 0)
+  if names_level or is_due(story.years, @late_spacing) {
+    @moments.push(Moment { ..Moment.new(cave, streams, story, logbook), names_level })
+  }
+}
+
+fn is_due(year: Int, late_spacing: Int) -> Bool {
+  if year <= last_full_year {
+    year % years_between_moments == 0
+  } else {
+    (year - last_full_year) % late_spacing == 0
+  }
+}

@@ -1,0 +1,85 @@
+import random
+import ./playing { in_year, leave_alone, meddle, step, top_tube }
+import ./report { Report }
+import ./story { Chapter }
+import ./world { World }
+
+fn years_of(history: History) -> List<Int> { history.moments.map(moment => moment.year()) }
+
+fn level_years(history: History) -> List<Int> {
+  history.moments.filter(moment => moment.names_level).map(moment => moment.year())
+}
+
+test "however the cave is played with, each moment shows just what was there in its year" {
+  set_time_limit(3m)
+  seed = u16(each(0..3))
+  var world = World.new(seed), rng = random.new(seed)
+  var seen: List<(Cave, List<Stream>, Story, Logbook)> = [
+    (world.cave, world.streams, world.story, world.logbook),
+  ]
+  for _ in 0..700 {
+    levels = world.story.levels.size
+    if levels > 0 { meddle(edit world, edit rng) }
+    step(edit world)
+    if world.story.years % 1000 == 0 or world.story.levels.size > levels {
+      seen.push((world.cave, world.streams, world.story, world.logbook))
+    }
+  }
+
+  expect world.history.moments.size == seen.size
+  for number, (cave, streams, story, logbook) in seen {
+    past = world.at_moment(number)
+    expect past.cave.rock == cave.rock and past.cave.channels == cave.channels
+    expect past.cave.table.heads == cave.table.heads and past.cave.boundary == cave.boundary
+    expect past.streams == streams and past.story == story and past.logbook == logbook
+    expect past.funnels.map(funnel => funnel.junction) == cave.boundary.sinkholes
+  }
+}
+
+test "the first rock's history has the years, the totals and the notes that the ticket gives" {
+  set_time_limit(3m)
+  var world = World.new(3)
+  leave_alone(edit world, 100_000)
+  [first, second, third, fourth] = level_years(world.history) else panic("there are four levels")
+  expect first == 10_650 and (second - 33_500).abs() <= 300
+  expect (third - 56_300).abs() <= 300 and (fourth - 79_850).abs() <= 300
+  expect years_of(world.history)[9..14] == [9000, 10_000, 10_650, 11_000, 12_000]
+
+  for (year, length, removed, chapter) in [
+    (0, 0, 0, Chapter.seeping),
+    (10_000, 14, 75, Chapter.seeping),
+    (11_000, 140, 144, Chapter.breakthrough),
+    (20_000, 400, 1958, Chapter.rounding),
+  ] {
+    report = Report.new(in_year(world, year))
+    expect report.passage_length == length and report.chapter == chapter and report.river == 80.0
+    expect report.rock_removed == removed and report.acid_spent == removed
+  }
+
+  opened = "Opened in year 10,850, with the river at 80 m"
+  now = top_tube(world)
+  expect now.kind == :tube and now.size() == "4.2 m across" and now.dates()[0] == opened
+  expect now.abandoned_since is some(since) and (since - 33_700).abs() <= 300
+  then = top_tube(in_year(world, 20_000))
+  expect then.kind == :tube and then.size() == "3.4 m across" and then.dates() == [opened]
+  expect then.condition().starts_with("Flooded")
+}
+
+test "after year 200,000 the moments stop growing in number, and a level's is never thinned" {
+  set_time_limit(3m)
+  var world = World.new(3)
+  leave_alone(edit world, 12_000)
+
+  // Only the years pass here. The streams are dry until a late level is wanted.
+  var story = Story.new(world.cave), history = History.new()
+  dry = List.filled(world.streams.size, Stream {})
+  while story.years <= 1_000_000 {
+    history.follow(world.cave, dry, story, world.logbook)
+    expect history.moments.size <= 201 + 50 + story.levels.size
+    story.follow(world.cave, if story.years < 212_300 { dry[..] } else { world.streams[..] })
+  }
+
+  years = years_of(history)
+  expect years[..201] == List.filled_by(201, k => k * 1000) and level_years(history) == [212_350]
+  expect years.size > 225 and years == years.sorted() and years.last() == 1_000_000
+}
