@@ -67,6 +67,47 @@ footer {
 .caver { fill: #d9cdbf; }
 .caver path { fill: none; stroke: #d9cdbf; stroke-width: 0.17; stroke-linecap: round; stroke-linejoin: round; }
 
+/* The chart takes its room from the picture, so that it covers none of the cave. */
+main:has(.history) { position: fixed; inset: 0; display: grid; grid-template: minmax(0, 1fr) auto auto / minmax(0, 1fr); }
+main:has(.history) > :is(canvas, .labels, .zoom) { position: relative; inset: 0; grid-area: 1 / 1; }
+main:has(.history) > .zoom { place-self: end; margin-inline-end: 0.7rem; }
+main:has(.history) > footer { position: static; padding-top: 0.3rem; background: #14110f; }
+main:has(.history) > header { top: 0.4rem; line-height: 1.25; }
+main:has(.history) > header p { font-size: 0.85rem; }
+main:has(.history) h1 { position: absolute; opacity: 0; }
+.controls [aria-expanded="true"] { color: #62dcc0; border-color: currentColor; }
+
+.history {
+  display: grid; gap: 0 0.5rem; padding: 0.3rem 1.4rem 0; border-top: 1px solid #fff2; background: #14110f;
+  grid-template:
+    "when    when  when" 2.1rem
+    "heights plot  bars" clamp(4.5rem, min(20vh, 30vw), 15rem)
+    ".       years .   " 1.3rem / 2.3rem minmax(0, 1fr) 17%;
+  font-size: 0.75rem; font-variant-numeric: tabular-nums; color: #b3a79f;
+}
+.history p { margin: 0; }
+.history small { font-size: inherit; }
+.history svg { display: block; width: 100%; height: 100%; background: #0b0a10; }
+.history path { fill: none; vector-effect: non-scaling-stroke; }
+.history span { position: absolute; white-space: nowrap; line-height: 1.1; pointer-events: none; }
+.when { grid-area: when; display: flex; gap: 0.8rem; align-items: center; font-size: 0.95rem; color: #f3ece2; }
+.heights { grid-area: heights; position: relative; }
+.heights span { right: 0; translate: 0 -50%; }
+.years { grid-area: years; position: relative; }
+.years span { top: 0.25rem; translate: -50% 0; }
+.plot { grid-area: plot; position: relative; }
+.rule { stroke: #ffffff14; }
+.squeezed { fill: #ffffff0d; }
+.river { stroke: #4aa8f0; stroke-width: 2; }
+.mark { translate: -50% 0; padding-top: 0.4rem; text-align: center; color: #e9d6b4; }
+.mark small { display: block; color: #b3a79f; }
+.mark.low small { display: inline; }
+.mark::before { content: ""; position: absolute; inset: -4px calc(50% - 4px) auto; height: 8px; border-radius: 50%; background: #e9d6b4; }
+.bars { grid-area: bars; }
+.bars rect { fill: #e9b468; }
+.longest { grid-area: plot / plot / bars / bars; place-self: start end; z-index: 1; padding: 0.1rem 0.3rem; pointer-events: none; line-height: 1.2; }
+.longest small { color: #e9b468; }
+
 /* The heading leaves room for the notebook, or in a narrow window gives way to it. */
 @media (min-width: 1001px) {
   header { max-width: calc(100vw - 29rem); }
@@ -83,18 +124,29 @@ footer {
   header p { font-size: 0.85rem; }
   footer { padding: 0.6rem 0.8rem 0.4rem; gap: 0.3rem 1rem; }
   .totals { gap: 0 1rem; font-size: 0.8rem; }
+  .controls { column-gap: 0.3rem; }
+  .controls label { margin-inline-end: 0.2rem; font-size: 0.8rem; }
+  .history { padding-inline: 0.5rem; column-gap: 0.3rem; grid-template-columns: 2rem minmax(0, 1fr) 15%; font-size: 0.68rem; }
   .zoom { display: none; }
   .labels > span { font-size: 0.65rem; }
   .notebook { inset: 0.4rem 0.4rem auto auto; width: min(21rem, 100vw - 0.8rem); }
   .notebook svg { width: 6rem; height: 6rem; }
   .notebook h2 { font-size: 1rem; }
   .notebook p { font-size: 0.75rem; }
+
+  /* With the chart open, the notebook has to fit above the cave or beside it. */
+  main:has(.history) .notebook { width: 18rem; padding: 0.3rem; gap: 0.5rem; }
+  main:has(.history) .notebook svg { width: 4.5rem; height: 4.5rem; }
+  main:has(.history) .notebook :is(h2, .size) { display: inline; margin-inline-end: 0.5rem; line-height: 1; }
+  main:has(.history) .notebook p { margin-block: 0; font-size: 0.7rem; }
 }
 @media (max-height: 520px) {
   .key { display: none; }
+  .history { padding-top: 0; grid-template-rows: 2rem 20vh 1rem; }
   .totals dt, .totals dd { display: inline; margin-inline-end: 0.3rem; }
 }
 @media (max-width: 700px) {
   .level { translate: -55% -50%; }
   .handle { translate: -65% 0; }
+  main:has(.history) .notebook { width: calc(100vw - 0.8rem); }
 }

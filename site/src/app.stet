@@ -4,6 +4,7 @@ import gpu
 import graphics
 import shading { vec2 }
 import ./draw/picture
+import ./page/chart { Chart }
 import ./page/controls { Controls, ZoomButtons }
 import ./page/heading { Heading, Totals }
 import ./page/labels { Labels }
@@ -74,5 +75,6 @@ view Overlay() {
   <Heading/>
   if session.survey is some(survey) { <Notebook survey={survey}/> }
   <ZoomButtons/>
+  if session.is_chart_open { <Chart/> }
   <footer><Totals/><Controls/></footer>
 }

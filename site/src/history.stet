@@ -38,9 +38,14 @@ pub fn Moment.streams(self) -> List<Stream> {
   List.filled_by(@water.size, k => Stream { water: @water[k], acid: @acid[k] })
 }
 
-// `moments` go from the oldest. `late_spacing` is the years between those that are thinned.
+// The river's height in a year.
+pub data Gauging { year: Int, river: F64 }
+
+// `moments` go from the oldest, and `late_spacing` is the years between those that are thinned.
+// `course` has each year in which the river reached a new height.
 pub type History {
   pub readonly moments: List<Moment> = [],
+  pub readonly course: List<Gauging> = [],
   late_spacing: Int = years_between_moments,
 }
 
@@ -48,6 +53,10 @@ pub fn History.new() -> History { History {} }
 
 // Call this at year 0, and after each step of the cave.
 pub fn History.follow(edit self, cave: Cave, streams: [Stream], story: Story, logbook: Logbook) {
+  // Rounding limits how many heights there can be, however slowly the river is dragged.
+  river = (cave.boundary.river * 10.0).round() / 10.0
+  if @course.last()?.river != river { @course.push(Gauging { year: story.years, river }) }
+
   if story.years - last_full_year > @late_spacing * most_late_moments {
     @late_spacing *= 2
     spacing = @late_spacing

@@ -1,11 +1,13 @@
 // What the person is doing. Their requests wait here until the world's next frame.
 import shading { Vec2, vec2 }
 import extra/gestures
+import ./bands
 import ./camera { Camera }
 import ./lamp { Lamp }
 import ./land/strata { cliff_x }
 import ./report { Report }
 import ./survey { Survey }
+import ./timeline { Timeline }
 import ./world { Request, World, is_in_valley, is_on_plateau }
 
 // What the pointer is over.
@@ -32,6 +34,12 @@ pub var survey: Survey? = none
 pub var report = Report {}
 pub var region = Region.sky
 
+pub var is_chart_open = false
+pub var timeline = Timeline {}
+
+// The rock removed from each band. It's only kept up to date while the chart is open.
+pub var bars: List<Int> = []
+
 // These say which hints are no longer needed.
 pub var has_tapped_ground = false
 pub var has_surveyed = false
@@ -50,6 +58,8 @@ pub fn ask(request: Request) { @requests.push(request) }
 pub fn set_pace(chosen: Pace) { @pace = chosen }
 
 pub fn set_river_wild(is_wild: Bool) { @is_river_wild = is_wild }
+
+pub fn toggle_chart() { @is_chart_open = not @is_chart_open }
 
 pub fn start_again() {
   @seed = u16(Random.below(65_536))
@@ -121,7 +131,9 @@ pub fn run_frame(edit world: World, window: Vec2, seconds: F64) {
 
   if @is_river_wild and @pace != :paused and world.is_at_rest() { world.obey(:deepen_valley) }
   world.advance(seconds, pace: @pace.factor)
+  @timeline = Timeline.new(world)
   @report = Report.new(world)
+  if @is_chart_open { @bars = bands.rock_removed(world.cave) }
   follow_pointer(world, seconds)
 }
 
@@ -130,7 +142,12 @@ fn follow_pointer(world: World, seconds: F64) {
   @region = if place is some(seen) { region_at(seen, world) } else { :sky }
   underground = if @region == :rock { place } else { none }
   @lamp.follow(underground, F32(seconds))
-  @survey = if underground is some(lit) { Survey.near(lit, world.cave, world.logbook) } else { none }
+  @survey = if underground is some(lit) {
+    Survey.near(lit, world.cave, world.logbook)
+  } else {
+    none
+  }
+
   if @survey is not none { @has_surveyed = true }
 }
 

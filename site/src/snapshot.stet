@@ -3,7 +3,8 @@ import ./cave { Cave, highest_river, lowest_river }
 import ./rules/rock { Amount, Passage }
 import ./water/table { Boundary }
 
-// Hundreds of these are kept, and in a browser a list of numbers is far smaller than one of records.
+// Hundreds of these are kept, and in a browser a list of numbers is far smaller than one of
+// records.
 pub type Snapshot {
   pub readonly tubes: List<Amount>,
   pub readonly canyons: List<Amount>,

@@ -7,6 +7,9 @@ import ../session { Pace }
 
 pub view Controls() {
   <div class="controls">
+    <button class="small" aria-expanded={session.is_chart_open} on.click={session.toggle_chart()}>
+      <Icon name={icons.history}/>"History"
+    </button>
     <button class="small" on.click={session.ask(:add_sinkhole)}>
       <Icon name={icons.cloud_rain}/>"Add a sinkhole"
     </button>

@@ -1,0 +1,112 @@
+// The chart of the river's height against the years, and the bars of rock removed beside it.
+import ../bands { band_height, highest_height, lowest_height }
+import ../land/shape { units_per_cubic_meter }
+import ../session
+import ../timeline { Timeline }
+
+// Both drawings are 100 wide and 100 high, and are stretched to fit.
+fn x_of(year: Int, timeline: Timeline) -> F64 { timeline.place_of(year) * 100.0 }
+
+fn y_of(height: F64) -> F64 {
+  (F64(highest_height) - height) / F64(highest_height - lowest_height) * 100.0
+}
+
+pub view Chart() {
+  <section class="history" aria-label="The cave’s history">
+    <p class="when">"The river’s height over the years"</p>
+    <div class="heights" aria-hidden="true">
+      for height in 0..=100 by 20 { <span style.top="{y_of(F64(height))}%">"{height} m"</span> }
+    </div>
+    <Plot/>
+    <Years/>
+    <Bars/>
+  </section>
+}
+
+view Plot() {
+  live timeline = session.timeline
+
+  <div class="plot">
+    <svg viewBox="0 0 100 100" preserveAspectRatio="none" aria-hidden="true">
+      if @timeline.squeezed_after() is some(year) {
+        <rect class="squeezed" x={x_of(year, @timeline)} width="100" height="100"/>
+      }
+      <Rules/>
+      <path class="river" d={river_line(@timeline)}/>
+    </svg>
+    for number, level in @timeline.levels key number {
+      <span
+        class="mark"
+        class.low={level.river < 30.0}
+        style.left="{x_of(level.year, @timeline)}%"
+        style.top="{y_of(level.river)}%"
+      >
+        "Level {number + 1} " <small>{level.year.with_commas()}</small>
+      </span>
+    }
+  </div>
+}
+
+view Rules() {
+  for height in 0..=100 by 20 { <path class="rule" d="M0 {y_of(F64(height))}H100"/> }
+}
+
+fn river_line(timeline: Timeline) -> Text {
+  var line = "M0 {y_of(timeline.course[0].river).to_fixed(2)}"
+  for gauging in timeline.course[1..] + [timeline.now] {
+    line.add("H{x_of(gauging.year, timeline).to_fixed(2)}V{y_of(gauging.river).to_fixed(2)}")
+  }
+
+  line
+}
+
+view Years() {
+  live timeline = session.timeline
+
+  <div class="years" aria-hidden="true">
+    for year in @timeline.ticks() {
+      <span style.left="{x_of(year, @timeline)}%">{year.with_commas()}</span>
+    }
+    if @timeline.squeezed_after() is not none {
+      <span style.left="100%">{(@timeline.span() / 1000 * 1000).with_commas()}</span>
+    }
+  </div>
+}
+
+view Bars() {
+  live longest = session.bars.max() else 0
+
+  <p class="longest">
+    "Rock removed"
+    if @longest > 0 and session.bars.find(@longest) is some(band) {
+      <small>", most at {describe(band, @longest)}"</small>
+    }
+  </p>
+  <svg
+    class="bars"
+    viewBox="0 0 100 100"
+    preserveAspectRatio="none"
+    role="img"
+    aria-label="Rock removed in each 2 m band"
+  >
+    <Rules/>
+    for band, amount in session.bars key band {
+      if amount == 0 { continue }
+      top = y_of(F64(bands.floor_of(band) + band_height))
+      <rect
+        data-floor={bands.floor_of(band)}
+        y={top}
+        width={F64(amount) / F64(@longest) * 100.0}
+        height={y_of(F64(bands.floor_of(band))) - top}
+      >
+        <title>{describe(band, amount)}</title>
+      </rect>
+    }
+  </svg>
+}
+
+fn describe(band: Int, amount: Int) -> Text {
+  (floor, tenths) =
+    (bands.floor_of(band), (F64(amount) / units_per_cubic_meter * 10.0).round().to_int_clamped())
+  "{floor} to {floor + band_height} m: {(tenths / 10).with_commas()}.{tenths % 10} m³"
+}
