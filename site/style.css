@@ -9,6 +9,7 @@ canvas { position: fixed; inset: 0; width: 100%; height: 100%; touch-action: non
 canvas.rock { cursor: none; }
 canvas.plateau { cursor: pointer; }
 canvas.valley { cursor: s-resize; }
+.past canvas:is(.plateau, .valley) { cursor: auto; }
 
 /* Everything else floats over the canvas, and only the controls take the pointer from it. */
 header, footer, .labels, [role="alert"] { position: fixed; pointer-events: none; text-shadow: 0 1px 6px #000a; }
@@ -91,14 +92,16 @@ main:has(.history) h1 { position: absolute; opacity: 0; }
 .history path { fill: none; vector-effect: non-scaling-stroke; }
 .history span { position: absolute; white-space: nowrap; line-height: 1.1; pointer-events: none; }
 .when { grid-area: when; display: flex; gap: 0.8rem; align-items: center; font-size: 0.95rem; color: #f3ece2; }
+.past .when p { min-width: 13em; color: #62dcc0; }
 .heights { grid-area: heights; position: relative; }
 .heights span { right: 0; translate: 0 -50%; }
 .years { grid-area: years; position: relative; }
 .years span { top: 0.25rem; translate: -50% 0; }
-.plot { grid-area: plot; position: relative; }
+.plot { grid-area: plot; position: relative; cursor: ew-resize; touch-action: none; }
 .rule { stroke: #ffffff14; }
 .squeezed { fill: #ffffff0d; }
 .river { stroke: #4aa8f0; stroke-width: 2; }
+.picked { stroke: #62dcc0; stroke-width: 2; }
 .mark { translate: -50% 0; padding-top: 0.4rem; text-align: center; color: #e9d6b4; }
 .mark small { display: block; color: #b3a79f; }
 .mark.low small { display: inline; }
@@ -127,6 +130,7 @@ main:has(.history) h1 { position: absolute; opacity: 0; }
   .controls { column-gap: 0.3rem; }
   .controls label { margin-inline-end: 0.2rem; font-size: 0.8rem; }
   .history { padding-inline: 0.5rem; column-gap: 0.3rem; grid-template-columns: 2rem minmax(0, 1fr) 15%; font-size: 0.68rem; }
+  .when { font-size: 0.8rem; }
   .zoom { display: none; }
   .labels > span { font-size: 0.65rem; }
   .notebook { inset: 0.4rem 0.4rem auto auto; width: min(21rem, 100vw - 0.8rem); }

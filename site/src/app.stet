@@ -36,7 +36,7 @@ task play {
   run while @screen is some(canvas)
   restart on session.seed
 
-  var world = World.new(session.seed)
+  var world = World.new(session.seed), past: World? = none
   var last_frame = await Window.next_frame()
   loop {
     now = await Window.next_frame()
@@ -45,13 +45,17 @@ task play {
 
     graphics.resize_to_display(canvas, most_pixels: 2_400_000)
     window = vec2(F32(max(canvas.client_width, 1)), F32(max(canvas.client_height, 1)))
-    session.run_frame(edit world, window, seconds)
-    picture.draw(world, session.camera, session.lamp, canvas)
+    session.run_frame(edit world, edit past, window, seconds)
+    picture.draw(past else world, session.camera, session.lamp, canvas)
   }
 }
 
 view Page() {
-  <main class="dark">
+  <main
+    class="dark"
+    class.past={session.is_looking_back}
+    on.keydown={session.press_chart_key(event)}
+  >
     <canvas
       role="img"
       aria-label="A slice through layered limestone beside a river, where rain is dissolving a cave."

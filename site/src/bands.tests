@@ -1,5 +1,5 @@
 import ./land/shape { units_per_cubic_meter }
-import ./playing { in_year, leave_alone }
+import ./playing { leave_alone }
 import ./world { World }
 
 expect [0.0, 1.99, 2.0, 76.0, 77.99, 78.0].map(y => floor_of(band_at(y))) == [0, 0, 2, 76, 76, 78]
@@ -23,7 +23,7 @@ test "the first rock's bars make four peaks, each just under a height where the 
 
   expect peaks.map(floor_of) == [10, 32, 54, 76]
 
-  early = rock_removed(in_year(world, 20_000).cave)
+  early = rock_removed(world.in_year(20_000).cave)
   longest = early.max() else 0
   expect early.find(longest).map(floor_of) == 76
   expect (F64(longest) / units_per_cubic_meter).to_fixed(1) == "976.9"

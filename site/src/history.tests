@@ -1,5 +1,5 @@
 import random
-import ./playing { in_year, leave_alone, meddle, step, top_tube }
+import ./playing { leave_alone, meddle, step, top_tube }
 import ./report { Report }
 import ./story { Chapter }
 import ./world { World }
@@ -27,8 +27,8 @@ test "however the cave is played with, each moment shows just what was there in 
   }
 
   expect world.history.moments.size == seen.size
-  for number, (cave, streams, story, logbook) in seen {
-    past = world.at_moment(number)
+  for (cave, streams, story, logbook) in seen {
+    past = world.in_year(story.years)
     expect past.cave.rock == cave.rock and past.cave.channels == cave.channels
     expect past.cave.table.heads == cave.table.heads and past.cave.boundary == cave.boundary
     expect past.streams == streams and past.story == story and past.logbook == logbook
@@ -51,7 +51,7 @@ test "the first rock's history has the years, the totals and the notes that the 
     (11_000, 140, 144, Chapter.breakthrough),
     (20_000, 400, 1958, Chapter.rounding),
   ] {
-    report = Report.new(in_year(world, year))
+    report = Report.new(world.in_year(year))
     expect report.passage_length == length and report.chapter == chapter and report.river == 80.0
     expect report.rock_removed == removed and report.acid_spent == removed
   }
@@ -60,7 +60,7 @@ test "the first rock's history has the years, the totals and the notes that the 
   now = top_tube(world)
   expect now.kind == :tube and now.size() == "4.2 m across" and now.dates()[0] == opened
   expect now.abandoned_since is some(since) and (since - 33_700).abs() <= 300
-  then = top_tube(in_year(world, 20_000))
+  then = top_tube(world.in_year(20_000))
   expect then.kind == :tube and then.size() == "3.4 m across" and then.dates() == [opened]
   expect then.condition().starts_with("Flooded")
 }

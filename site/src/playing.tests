@@ -38,8 +38,3 @@ pub fn meddle(edit world: World, edit rng: Rng) {
 pub fn top_tube(world: World) -> Survey {
   Survey.near(vec2(172, 75.4), world.cave, world.logbook) else panic("there's no passage there")
 }
-
-pub fn in_year(world: World, year: Int) -> World {
-  number = world.history.moments.find_where(moment => moment.year() == year)
-  world.at_moment(number else panic("that year wasn't kept"))
-}

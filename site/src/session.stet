@@ -37,8 +37,14 @@ pub var region = Region.sky
 pub var is_chart_open = false
 pub var timeline = Timeline {}
 
-// The rock removed from each band. It's only kept up to date while the chart is open.
+// The rock removed from each band, and the most from any in the present. They're only kept up to
+// date while the chart is open.
 pub var bars: List<Int> = []
+pub var bar_scale = 0
+
+// The year of the moment that's being looked back at.
+pub var picked_year: Int? = none
+pub live is_looking_back = @picked_year is not none
 
 // These say which hints are no longer needed.
 pub var has_tapped_ground = false
@@ -53,17 +59,36 @@ var pointer: Vec2? = none
 // While the river is being dragged, this is how far above the pointer it was when it was grabbed.
 var river_grip: F64? = none
 
-pub fn ask(request: Request) { @requests.push(request) }
+// A click or a drag that began in the past does nothing to the cave, even if it ends in the
+// present.
+var was_pressed_in_past = false
+
+pub fn ask(request: Request) {
+  if @picked_year is none { @requests.push(request) }
+}
 
 pub fn set_pace(chosen: Pace) { @pace = chosen }
 
-pub fn set_river_wild(is_wild: Bool) { @is_river_wild = is_wild }
+pub fn set_river_wild(is_wild: Bool) {
+  if @picked_year is none { @is_river_wild = is_wild }
+}
 
-pub fn toggle_chart() { @is_chart_open = not @is_chart_open }
+pub fn toggle_chart() {
+  @is_chart_open = not @is_chart_open
+  back_to_now()
+}
+
+// `place` runs from 0 to 1 across the chart.
+pub fn pick_moment(place: F64) { @picked_year = @timeline.nearest(@timeline.year_at(place)) }
+
+pub fn back_to_now() { @picked_year = none }
 
 pub fn start_again() {
-  @seed = u16(Random.below(65_536))
+  // The same seed wouldn't start another world.
+  @seed = u16.wrap(Int(@seed) + 1 + Random.below(65_535))
   @requests.clear()
+  @timeline = Timeline {}
+  back_to_now()
 }
 
 fn pixel_of(event: PointerEvent) -> Vec2 { vec2(F32(event.x), F32(event.y)) }
@@ -74,15 +99,17 @@ pub fn press(event: PointerEvent) {
   if event.button != 0 { return }
   @pointers.press(event)
   @pointer = pixel_of(event)
+  @was_pressed_in_past = @is_looking_back
   grabs_river = @pointers.count() == 1 and is_in_valley(place_of(event))
-  @river_grip = if grabs_river { @report.river - F64(place_of(event).y) } else { none }
+  @river_grip = if grabs_river { @timeline.now.river - F64(place_of(event).y) } else { none }
 }
 
 pub fn move(event: PointerEvent) {
   @pointer = pixel_of(event)
   motion = @pointers.move(event) else return
   if @river_grip is some(grip) {
-    @is_river_wild = false
+    if @was_pressed_in_past { return }
+    set_river_wild(false)
     ask(:drag_river(F64(place_of(event).y) + grip))
   } else {
     @camera.follow(motion)
@@ -91,7 +118,7 @@ pub fn move(event: PointerEvent) {
 
 pub fn lift(event: PointerEvent) {
   @river_grip = none
-  if @pointers.lift(event) { ask(:tap(place_of(event))) }
+  if @pointers.lift(event) and not @was_pressed_in_past { ask(:tap(place_of(event))) }
 }
 
 pub fn cancel(event: PointerEvent) {
@@ -112,6 +139,9 @@ pub fn turn_wheel(event: PointerEvent) {
 pub fn press_key(event: KeyEvent) {
   @camera.follow(gestures.key(event, F64(@camera.window.x), F64(@camera.window.y)) else return)
   event.prevent_default()
+
+  // With the whole slice in view, there's nowhere to move to, so the chart can have the arrows.
+  if @camera.zoom.scale > 1.0 { event.stop_propagation() }
 }
 
 pub fn zoom_by(scale: F64) {
@@ -119,11 +149,45 @@ pub fn zoom_by(scale: F64) {
   @camera.follow(gestures.Motion { x: middle.x, y: middle.y, scale })
 }
 
-// Moves the world on by one frame, in a window of this size.
-pub fn run_frame(edit world: World, window: Vec2, seconds: F64) {
+// The chart's keys work wherever the focus is, unless the picture has used them.
+pub fn press_chart_key(event: KeyEvent) {
+  if not @is_chart_open or event.alt or event.ctrl or event.meta { return }
+  @picked_year = match event.key {
+    "ArrowLeft" | "ArrowDown" => @timeline.before(@picked_year)
+    "ArrowRight" | "ArrowUp" => @timeline.after(@picked_year)
+    "Home" => 0
+    "End" => none
+    else => return
+  }
+
+  event.prevent_default()
+}
+
+// Moves the world on by one frame, in a window of this size. While a year is picked the world
+// waits, and `past` is what's shown in its place.
+pub fn run_frame(edit world: World, edit past: World?, window: Vec2, seconds: F64) {
   claim world.cave.grew_from(old world.cave)
 
   @camera.window = window
+  if @picked_year is some(year) {
+    time = (past?.time else world.time) + seconds
+    var then = past.take() else world.in_year(year)
+    if then.story.years != year { then = world.in_year(year) }
+    then.set_time(time)
+    show(then, seconds)
+    @report.years = year
+    past = then
+  } else {
+    past = none
+    carry_on(edit world, seconds)
+    show(world, seconds)
+  }
+
+  @timeline = Timeline.new(world)
+  if @is_chart_open { @bar_scale = bands.rock_removed(world.cave).max() else 0 }
+}
+
+fn carry_on(edit world: World, seconds: F64) {
   for request in replace(edit @requests, []) {
     world.obey(request)
     if request is :tap(place) and region_at(place, world) == :plateau { @has_tapped_ground = true }
@@ -131,7 +195,9 @@ pub fn run_frame(edit world: World, window: Vec2, seconds: F64) {
 
   if @is_river_wild and @pace != :paused and world.is_at_rest() { world.obey(:deepen_valley) }
   world.advance(seconds, pace: @pace.factor)
-  @timeline = Timeline.new(world)
+}
+
+fn show(world: World, seconds: F64) {
   @report = Report.new(world)
   if @is_chart_open { @bars = bands.rock_removed(world.cave) }
   follow_pointer(world, seconds)

@@ -52,6 +52,39 @@ pub fn Timeline.place_of(self, year: Int) -> F64 {
   levels_share + F64(year - knee) / F64(@span() - knee) * (1.0 - levels_share)
 }
 
+// The year at a place across the chart. A drag can go beyond either end.
+pub fn Timeline.year_at(self, place: F64) -> Int {
+  year = match @squeezed_after() {
+    none => place * F64(@span())
+    some(knee) if place <= levels_share => place / levels_share * F64(knee)
+    some(knee) => F64(knee) + (place - levels_share) / (1.0 - levels_share) * F64(@span() - knee)
+  }
+
+  year.round().to_int_clamped(0, @span())
+}
+
+// The year of the nearest moment, and of the earlier on a tie.
+pub fn Timeline.nearest(self, year: Int) -> Int {
+  claim @moments.has(result)
+  claim every other in @moments {
+    (result - year).abs() < (other - year).abs()
+      or ((result - year).abs() == (other - year).abs() and result <= other)
+  }
+
+  @moments.min_by(moment => ((moment - year).abs(), moment)) else panic("year 0 is always kept")
+}
+
+// These two step from a picked year, or from the present if there's none, and stop at each end.
+pub fn Timeline.before(self, picked: Int?) -> Int? {
+  year = picked else return @moments.last()
+  @moments.last_where(moment => moment < year) else year
+}
+
+pub fn Timeline.after(self, picked: Int?) -> Int? {
+  year = try picked
+  @moments.first_where(moment => moment > year) else year
+}
+
 // At most six round years to label, in the part that isn't squeezed.
 pub fn Timeline.ticks(self) -> List<Int> {
   last = @squeezed_after() else @span()

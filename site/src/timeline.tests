@@ -24,3 +24,17 @@ test "the years are spread evenly until the river is at its lowest" {
 expect Timeline {}.ticks() == [0, 5000, 10_000, 15_000, 20_000]
 expect finished(100_000).ticks() == [0, 20_000, 40_000, 60_000, 80_000, 100_000]
 expect finished(2_000_000).ticks() == [0, 20_000, 40_000, 60_000]
+
+test "a place on the chart gives back the year that's drawn there, squeezed or not" {
+  chart = finished(each(79_850, 100_000, 2_000_000))
+  for year in 0..=chart.now.year by 1550 { expect chart.year_at(chart.place_of(year)) == year }
+  expect chart.year_at(-0.3) == 0 and chart.year_at(1.7) == chart.now.year
+}
+
+const few = Timeline { moments: [0, 10_000, 10_650, 11_000] }
+
+expect [5000, 5001, 10_325, 10_326, 19_000].map(year => few.nearest(year))
+  == [0, 10_000, 10_000, 10_650, 11_000]
+
+expect few.before(none) == 11_000 and few.before(11_000) == 10_650 and few.before(0) == 0
+expect few.after(none) is none and few.after(10_000) == 10_650 and few.after(11_000) == 11_000

@@ -65,8 +65,8 @@ pub fn World.new(seed: u16) -> World {
 }
 
 // A copy of the world as it was at one of its moments, with no motes, cavers or history of its own.
-pub fn World.at_moment(self, number: Size) -> World {
-  moment = @history.moments[number]
+pub fn World.in_year(self, year: Int) -> World {
+  moment = @history.moments.first_where(kept => kept.year() == year) else panic("no such moment")
   World {
     cave: @cave.rewound(moment.snapshot),
     streams: moment.streams(),
@@ -103,6 +103,9 @@ pub fn World.advance(edit self, seconds: F64, pace: F64 = 1.0) {
   @motes.advance(@cave, seconds)
   @party.advance(@cave, seconds)
 }
+
+// The rain and the ripples go by this, so they can move in a world that's otherwise still.
+pub fn World.set_time(edit self, time: F64) { @time = time }
 
 pub fn World.obey(edit self, request: Request) {
   // Only someone who takes hold of the river can stop it short of where it was going.

@@ -13,7 +13,14 @@ fn y_of(height: F64) -> F64 {
 
 pub view Chart() {
   <section class="history" aria-label="The cave’s history">
-    <p class="when">"The river’s height over the years"</p>
+    <div class="when">
+      if session.picked_year is some(year) {
+        <p>"Looking back at year {year.with_commas()}"</p>
+        <button class="small primary" on.click={session.back_to_now()}>"Back to now"</button>
+      } else {
+        <p>"The river’s height over the years. Click to look back."</p>
+      }
+    </div>
     <div class="heights" aria-hidden="true">
       for height in 0..=100 by 20 { <span style.top="{y_of(F64(height))}%">"{height} m"</span> }
     </div>
@@ -26,13 +33,34 @@ pub view Chart() {
 view Plot() {
   live timeline = session.timeline
 
-  <div class="plot">
+  var is_held = false
+
+  <div
+    class="plot"
+    role="slider"
+    tabindex="0"
+    aria-label="Year to look back at"
+    aria-valuemin="0"
+    aria-valuemax={@timeline.now.year}
+    aria-valuenow={session.picked_year else @timeline.now.year}
+    aria-valuetext={session.picked_year.map(year => "Year {year.with_commas()}") else "Now"}
+    on.pointerdown={
+      @is_held = event.button == 0
+      if @is_held { session.pick_moment(event.x / event.width) }
+    }
+    on.pointermove={if @is_held { session.pick_moment(event.x / event.width) }}
+    on.pointerup={@is_held = false}
+    on.pointercancel={@is_held = false}
+  >
     <svg viewBox="0 0 100 100" preserveAspectRatio="none" aria-hidden="true">
       if @timeline.squeezed_after() is some(year) {
         <rect class="squeezed" x={x_of(year, @timeline)} width="100" height="100"/>
       }
       <Rules/>
       <path class="river" d={river_line(@timeline)}/>
+      if session.picked_year is some(year) {
+        <path class="picked" d="M{x_of(year, @timeline)} 0V100"/>
+      }
     </svg>
     for number, level in @timeline.levels key number {
       <span
@@ -96,7 +124,7 @@ view Bars() {
       <rect
         data-floor={bands.floor_of(band)}
         y={top}
-        width={F64(amount) / F64(@longest) * 100.0}
+        width={F64(amount) / F64(session.bar_scale) * 100.0}
         height={y_of(F64(bands.floor_of(band))) - top}
       >
         <title>{describe(band, amount)}</title>

@@ -1,5 +1,7 @@
-import test_tabs { BrowserTab, css, wait }
-import ../looking { open_world }
+import shading { vec2 }
+import test_tabs { BrowserTab, css, role, wait }
+import ../looking { click_at, color_at, drag, draw, open_world, point_at, wateriness }
+import ../world { World }
 
 with test_tabs
 
@@ -55,4 +57,202 @@ test "with the chart open, nothing covers the cave, even on a phone with the not
     is_in_sky = notebook.y + notebook.height < middle_y - 40.0 * scale
     expect is_in_sky or notebook.x > middle_x + 76.0 * scale
   }
+}
+
+// A window that's tall enough for the picture to keep its 544 by 320 pixels, with the chart open.
+fn open_chart() -> BrowserTab {
+  tab = open_world()
+  tab.click("History")
+  tab.resize(544, 600)
+  for _ in 0..3 {
+    below = tab.bounding_box(css("main")).height - tab.bounding_box(css("canvas")).height
+    tab.resize(544, 320 + below.round().to_int_clamped())
+  }
+
+  tab
+}
+
+fn point_at_chart(tab: BrowserTab, place: F64) {
+  tab.point_at(css(".plot"), tab.bounding_box(css(".plot")).width * place, 30.0)
+}
+
+fn totals(tab: BrowserTab) -> List<Text> { tab.texts(css(".totals dd")) }
+
+fn readings(tab: BrowserTab) -> (List<Text>, List<Text>, Text?) {
+  (totals(tab), tab.texts(css(".longest")), tab.attribute(css(".river"), "d"))
+}
+
+// In a narrow window, the top of the hint to drag the river is 9 m below it.
+fn river_height(tab: BrowserTab) -> F64 { 146.0 - tab.bounding_box(css(".handle")).y / 2.0 + 9.0 }
+
+fn press(tab: BrowserTab, key: Str, times: Int = 1) {
+  for _ in 0..times { tab.press(key) }
+  wait(250ms)
+}
+
+test "a click on the chart shows that year's cave, totals, caption, bars and notebook" {
+  set_time_limit(5m)
+  tab = open_chart()
+  tab.click("3×")
+  wait(25s)
+  tab.click("Pause")
+  (top_tube, second_river) = (vec2(172, 75.4), vec2(222, 56))
+  opened = "Opened in year 10,850, with the river at 80 m"
+  point_at(tab, top_tube)
+  draw(tab)
+  expect tab.texts(css(".date")) is [first, second]
+    and first == opened
+    and second.starts_with("Abandoned since year 3")
+  expect tab.texts(css(".level")) == ["Level 1"] and wateriness(color_at(tab, second_river)) > 60
+  (present, line) = (totals(tab), tab.attribute(css(".river"), "d"))
+  years = tab.attribute(css(".plot"), "aria-valuemax")?.to_float() else 0.0
+
+  point_at_chart(tab, 20_300.0 / years)
+  tab.pointer_down()
+  tab.pointer_up()
+  point_at(tab, vec2(100, 140))
+  wait(500ms)
+  draw(tab)
+  expect tab.is_visible("Looking back at year 20,000")
+  expect totals(tab) == ["20,000", "400 m", "1,958 m³", "1,958 m³ worth"]
+  expect tab.has_text(role(:status), "opens into a round tube")
+  expect tab.has_text(css(".longest"), "76 to 78 m: 976.9 m³")
+  expect tab.attribute(css(".river"), "d") == line and tab.count(css(".mark")) == 2
+  (plot, picked) = (tab.bounding_box(css(".plot")), tab.bounding_box(css(".picked")))
+  expect (picked.x + picked.width / 2.0 - plot.x - plot.width * 20_000.0 / years).abs() < 1.0
+  expect tab.texts(css(".level")).is_empty()
+  expect wateriness(color_at(tab, vec2(230, 78))) > 60
+    and wateriness(color_at(tab, second_river)) < 0
+  expect wateriness(color_at(tab, top_tube)) > 60
+
+  point_at(tab, top_tube)
+  wait(250ms)
+  expect tab.texts(css(".size")) == ["3.4 m across"] and tab.texts(css(".date")) == [opened]
+  expect tab.has_text(css(".condition"), "Flooded")
+
+  // A drag goes on past the chart's edge, and ends when the button is let go.
+  point_at_chart(tab, 0.5)
+  tab.pointer_down()
+  point_at_chart(tab, -0.05)
+  tab.pointer_up()
+  point_at_chart(tab, 0.5)
+  expect tab.is_visible("Looking back at year 0")
+
+  tab.click("Back to now")
+  wait(1s)
+  expect totals(tab) == present and tab.count(css(".picked")) == 0
+}
+
+test "the keys step between moments, and don't move the view" {
+  set_time_limit(5m)
+  tab = open_chart()
+  tab.click("3×")
+  wait(7s)
+  tab.click("Pause")
+  point_at(tab, vec2(128, 66))
+  tab.scroll_by(css("canvas"), 0.0, -300.0)
+  wait(250ms)
+  (present, handle) = (totals(tab), tab.bounding_box(css(".handle")))
+
+  press(tab, "home")
+  expect tab.is_visible("Looking back at year 0") and totals(tab)[..3] == ["0", "0 m", "0 m³"]
+  press(tab, "right", times: 10)
+  expect totals(tab)[..3] == ["10,000", "14 m", "75 m³"]
+  expect tab.has_text(role(:status), "Rain is feeling its way")
+  press(tab, "right")
+  expect tab.is_visible("Looking back at year 10,650") and totals(tab)[0] == "10,650"
+  expect tab.has_text(role(:status), "One route has broken through")
+  press(tab, "right")
+  expect totals(tab)[..3] == ["11,000", "140 m", "144 m³"]
+  press(tab, "left")
+  expect tab.is_visible("Looking back at year 10,650")
+  press(tab, "end")
+  expect totals(tab) == present and tab.bounding_box(css(".handle")) == handle
+
+  // Zoomed in, the picture keeps the arrows while it has the focus.
+  tab.focus(css("canvas"))
+  press(tab, "left")
+  expect not tab.is_visible("Back to now") and tab.bounding_box(css(".handle")) != handle
+  press(tab, "home")
+  expect tab.is_visible("Looking back at year 0")
+  press(tab, "0")
+  press(tab, "right")
+  expect tab.is_visible("Looking back at year 1,000")
+
+  tab.click("History")
+  press(tab, "home")
+  expect totals(tab) == present
+}
+
+test "whatever is done in the past, the cave goes on from the middle of a drop as if nobody had looked" {
+  set_time_limit(8m)
+  unwatched = open_chart()
+  unwatched.click("3×")
+  wait(21500ms)
+  expected = readings(unwatched)
+  unwatched.close()
+
+  tab = open_chart()
+  tab.click("3×")
+  wait(16500ms)
+  line = tab.attribute(css(".river"), "d")
+  expect 60.0 < river_height(tab) < 78.0
+
+  press(tab, "left")
+  for name in ["Add a sinkhole", "Lower the river", "Let it cut down"] {
+    expect tab.is_disabled(name)
+  }
+
+  expect tab.count(css(".hint")) == 0
+  wait(30s)
+  click_at(tab, vec2(150, 110))
+  click_at(tab, vec2(25, 106))
+  drag(tab, vec2(230, 70), vec2(230, 10))
+  wait(1s)
+
+  // This click and this drag are only finished in the present.
+  for (from, to) in [(vec2(150, 110), vec2(150, 110)), (vec2(230, 70), vec2(230, 10))] {
+    tab.press("home")
+    point_at(tab, from)
+    tab.pointer_down()
+    tab.press("end")
+    point_at(tab, to)
+    tab.pointer_up()
+  }
+
+  expect tab.attribute(css(".river"), "d") == line
+  wait(5s)
+  expect readings(tab) == expected and (river_height(tab) - 58.0).abs() < 0.5
+  expect tab.is_checked("Let it cut down") and tab.is_visible("Click the ground for a sinkhole")
+}
+
+test "a moment keeps its own sinkholes, and New rock returns to the present with an empty history" {
+  set_time_limit(5m)
+  tab = open_chart()
+  tab.click("3×")
+  wait(7s)
+  tab.click("Pause")
+  for x in [25, 90] { click_at(tab, vec2(F32(x), 110)) }
+  wait(1s)
+  draw(tab)
+  cave = World.new(session.first_seed).cave
+  funnel = cave.network.junctions[cave.boundary.sinkholes[1]] + vec2(0, 2)
+  expect tab.has_text(role(:status), "No water is getting in")
+    and wateriness(color_at(tab, funnel)) < 0
+
+  press(tab, "home")
+  press(tab, "right")
+  draw(tab)
+  expect tab.has_text(role(:status), "Rain is feeling its way")
+    and wateriness(color_at(tab, funnel)) > 40
+
+  expect tab.count(css(".mark")) == 1
+  tab.click("New rock")
+  wait(1s)
+  expect not tab.is_visible("Back to now")
+    and totals(tab)[0] == "0"
+    and tab.count(css(".mark")) == 0
+  press(tab, "home")
+  press(tab, "right")
+  expect tab.is_visible("Looking back at year 0")
 }

@@ -10,12 +10,12 @@ pub view Controls() {
     <button class="small" aria-expanded={session.is_chart_open} on.click={session.toggle_chart()}>
       <Icon name={icons.history}/>"History"
     </button>
-    <button class="small" on.click={session.ask(:add_sinkhole)}>
+    <button class="small" disabled={session.is_looking_back} on.click={session.ask(:add_sinkhole)}>
       <Icon name={icons.cloud_rain}/>"Add a sinkhole"
     </button>
     <button
       class="small"
-      disabled={session.report.river <= lowest_river}
+      disabled={session.is_looking_back or session.report.river <= lowest_river}
       on.click={session.ask(:deepen_valley)}
     >
       <Icon name={icons.chevrons_down}/>"Lower the river"
@@ -25,6 +25,7 @@ pub view Controls() {
         type="checkbox"
         role="switch"
         checked={session.is_river_wild}
+        disabled={session.is_looking_back}
         on.change={session.set_river_wild(checked)}
       />
       "Let it cut down"

@@ -28,7 +28,7 @@ view LevelNames() {
 view Hints() {
   live river = F32(session.report.river)
 
-  if session.report.river > lowest_river {
+  if session.report.river > lowest_river and not session.is_looking_back {
     <Pin
       at={vec2(cliff_x(@river) + 19, @river - 9)}
       class="hint handle"
@@ -37,7 +37,7 @@ view Hints() {
       <Icon name={icons.chevrons_down}/>"Drag the river down"
     </Pin>
   }
-  if not session.has_tapped_ground {
+  if not session.has_tapped_ground and not session.is_looking_back {
     <Pin at={vec2(138, 119)} class="hint">
       <Icon name={icons.mouse_pointer_click}/>"Click the ground for a sinkhole"
     </Pin>
