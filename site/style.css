@@ -16,6 +16,7 @@ header, footer, .labels, [role="alert"] { position: fixed; pointer-events: none;
 [role="alert"] { inset: 45% 1rem auto; text-align: center; }
 
 header { inset: 0.9rem 1.4rem auto;  }
+header.backed { width: fit-content; border-radius: 0.1rem; background: #16110ee0; box-shadow: 0 0 0 0.4rem #16110ee0; }
 h1 { margin: 0; font-size: 1.7rem; font-weight: 500; letter-spacing: 0.01em; }
 header p { margin: 0.15rem 0 0; font-size: 1.05rem; color: #e4dfdc; }
 

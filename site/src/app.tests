@@ -321,6 +321,16 @@ test "the wheel zooms in on the pointer, and a drag moves the view" {
   expect tab.bounding_box(css(".handle")) == handle
 }
 
+test "the heading and its key have a backing while the view is zoomed in" {
+  set_time_limit(5m)
+  tab = open_world()
+  wait(250ms)
+  expect tab.count(css("header.backed")) == 0
+  point_at(tab, vec2(128, 66))
+  tab.scroll_by(css("canvas"), 0.0, -300.0)
+  expect tab.has_text(css("header.backed"), "Caves Along the Joints")
+}
+
 test "the totals count the years, the passage, the rock and the acid" {
   set_time_limit(5m)
   tab = open_world()

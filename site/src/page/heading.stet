@@ -2,7 +2,7 @@
 import ../session
 
 pub view Heading() {
-  <header>
+  <header class.backed={session.camera.zoom.scale > 1.0}>
     <h1>"Caves Along the Joints"</h1>
     <p role="status">{session.report.chapter.caption}</p>
     <Key/>
