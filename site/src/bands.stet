@@ -1,6 +1,7 @@
 // How much rock has been removed at each height.
 import ./cave { Cave }
 import ./land/network { Joint, Network }
+import ./rules/rock { Passage }
 
 // These are in meters. The beds dip and fold, so the lowest joints are below height 0.
 pub const band_height = 2
@@ -23,10 +24,12 @@ fn band_of(joint: Joint, network: Network) -> Int {
 
 // The amount that has gone from each band, from the lowest.
 pub fn rock_removed(cave: Cave) -> List<Int> {
-  claim result.sum() == cave.rock.acid_spent
+  claim result.sum() == cave.rock.passages.sum(Passage.volume)
 
   var amounts = List.filled(band_count, 0)
   for k, passage in cave.rock.passages {
+    invariant amounts.sum() == cave.rock.passages[..k].sum(Passage.volume)
+
     amounts[band_of(cave.network.joints[k], cave.network)] += passage.volume()
   }
 

@@ -48,11 +48,41 @@ pub type History {
   pub readonly course: List<Gauging> = [],
   late_spacing: Int = years_between_moments,
 }
+  // No passage is wider, and the river is no lower, than in any later moment.
+  claim every earlier in @moments {
+    every later in @moments {
+      if earlier.year() < later.year() { earlier.snapshot.precedes(later.snapshot) }
+    }
+  }
+
+// Whether every moment came before this cave, by this year.
+pub spec fn History.leads_to(self, cave: Cave, year: Int) -> Bool {
+  every moment in @moments { moment.year() <= year and moment.snapshot.leads_to(cave) }
+}
 
 pub fn History.new() -> History { History {} }
 
 // Call this at year 0, and after each step of the cave.
 pub fn History.follow(edit self, cave: Cave, streams: [Stream], story: Story, logbook: Logbook) {
+  proved require @leads_to(cave, story.years)
+
+  // A moment is never altered, and a new one is of the cave as it is now.
+  claim every moment in @moments {
+    (any kept in old @moments { identical(kept, moment) })
+      or (moment.year() == story.years and moment.snapshot.is_of(cave))
+  }
+
+  // Only moments after year 200,000 are ever dropped, and never a level's.
+  claim every moment in old @moments {
+    if moment.names_level or (moment.year() <= 200_000 and moment.year() % 1000 == 0) {
+      any kept in @moments { identical(kept, moment) }
+    }
+  }
+
+  claim if story.years <= 200_000 and story.years % 1000 == 0 {
+    @moments.last() is some(latest) and latest.year() == story.years
+  }
+
   // Rounding limits how many heights there can be, however slowly the river is dragged.
   river = (cave.boundary.river * 10.0).round() / 10.0
   if @course.last()?.river != river { @course.push(Gauging { year: story.years, river }) }

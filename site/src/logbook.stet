@@ -12,6 +12,12 @@ pub type Logbook {
   pub readonly openings: List<Opening?>,
   pub readonly abandoned_since: List<Int?>,
 }
+  claim @openings.size == @water.size and @abandoned_since.size == @water.size
+  // Once a passage has opened, its date never changes.
+  claim every method {
+    @openings.size == old @openings.size
+      and every k, opening in old @openings { opening is none or identical(@openings[k], opening) }
+  }
 
 pub fn Logbook.new(cave: Cave) -> Logbook {
   size = cave.network.joints.size

@@ -64,12 +64,16 @@ var river_grip: F64? = none
 var was_pressed_in_past = false
 
 pub fn ask(request: Request) {
+  claim if @picked_year is not none { identical(@requests, old @requests) }
+
   if @picked_year is none { @requests.push(request) }
 }
 
 pub fn set_pace(chosen: Pace) { @pace = chosen }
 
 pub fn set_river_wild(is_wild: Bool) {
+  claim if @picked_year is not none { @is_river_wild == old @is_river_wild }
+
   if @picked_year is none { @is_river_wild = is_wild }
 }
 
@@ -167,6 +171,9 @@ pub fn press_chart_key(event: KeyEvent) {
 // waits, and `past` is what's shown in its place.
 pub fn run_frame(edit world: World, edit past: World?, window: Vec2, seconds: F64) {
   claim world.cave.grew_from(old world.cave)
+
+  // Looking back leaves the world as it is, and whatever has been asked of it waits.
+  claim if old @picked_year is not none { identical(world, old world) and carry_on never called }
 
   @camera.window = window
   if @picked_year is some(year) {

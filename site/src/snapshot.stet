@@ -56,3 +56,14 @@ pub spec fn Snapshot.precedes(self, later: Snapshot) -> Bool {
       @tubes[k] <= later.tubes[k] and @canyons[k] <= later.canyons[k]
     }
 }
+
+// A cave that's rebuilt from a snapshot has passages of just the shapes that the original had.
+pub proof fn shows_same_passages(snapshot: Snapshot, original: Cave, rebuilt: Cave) {
+  require snapshot.is_of(original) and snapshot.is_of(rebuilt)
+  require identical(original.network, rebuilt.network)
+  claim rebuilt.rock.passages == original.rock.passages
+  claim rebuilt.rock.acid_spent == original.rock.acid_spent
+  claim every k in 0..original.network.joints.size {
+    identical(rebuilt.channels.joints[k].shape, original.channels.joints[k].shape)
+  }
+}

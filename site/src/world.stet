@@ -36,8 +36,16 @@ pub type World {
   steps_due: F64 = 0.0,
   descent: Descent = Descent { goal: highest_river, speed: 0.0 },
 }
+  claim @history.leads_to(@cave, @story.years)
   // Nothing that happens to the world, or that a person does to it, gives any rock back.
   claim every method { @cave.grew_from(old @cave) }
+  // Nor does anything alter a moment, or add one to the years that have gone by.
+  claim every method {
+    @story.years >= old @story.years and every moment in @history.moments {
+      moment.year() > old @story.years
+        or any kept in old @history.moments { identical(kept, moment) }
+    }
+  }
   claim every method except [advance] {
     identical(@cave.rock, old @cave.rock) and identical(@cave.channels, old @cave.channels)
   }
@@ -66,6 +74,9 @@ pub fn World.new(seed: u16) -> World {
 
 // A copy of the world as it was at one of its moments, with no motes, cavers or history of its own.
 pub fn World.in_year(self, year: Int) -> World {
+  claim result.story.years == year and @cave.grew_from(result.cave)
+  claim any kept in @history.moments { kept.year() == year and kept.snapshot.is_of(result.cave) }
+
   moment = @history.moments.first_where(kept => kept.year() == year) else panic("no such moment")
   World {
     cave: @cave.rewound(moment.snapshot),
