@@ -2,6 +2,7 @@ import random
 import ./playing { leave_alone, meddle, step, top_tube }
 import ./report { Report }
 import ./story { Chapter }
+import ./timeline { Timeline }
 import ./world { World }
 
 fn years_of(history: History) -> List<Int> { history.moments.map(moment => moment.year()) }
@@ -43,6 +44,14 @@ test "the first rock's history has the years, the totals and the notes that the 
   [first, second, third, fourth] = level_years(world.history) else panic("there are four levels")
   expect first == 10_650 and (second - 33_500).abs() <= 300
   expect (third - 56_300).abs() <= 300 and (fourth - 79_850).abs() <= 300
+
+  // The river only waits at these heights, and comes down a little in every step between them.
+  chart = Timeline.new(world)
+  rests = List
+    .filled_by(chart.course.size, k => k)
+    .filter(k => (chart.course.get(k + 1) else chart.now).year - chart.course[k].year > 50)
+  expect rests.map(k => chart.course[k].river) == [80.0, 58.0, 36.0, 14.0]
+  expect (chart.course[1].year - 27_600).abs() <= 50
   expect years_of(world.history)[9..14] == [9000, 10_000, 10_650, 11_000, 12_000]
 
   for (year, length, removed, chapter) in [
