@@ -120,6 +120,11 @@ main:has(.history) h1 { position: absolute; opacity: 0; }
   main:has(.notebook) header { opacity: 0; }
 }
 
+/* The controls take two rows here. */
+@media (max-width: 820px) {
+  .zoom { bottom: 5.5rem; }
+}
+
 /* On a phone, the words give way to the picture. */
 @media (max-width: 700px), (max-height: 520px) {
   :root { --font-size: 12px; }
