@@ -1,18 +1,22 @@
-// When each passage opened, and when the water left it.
+// When each passage opened, when the water left it, and what has grown in it since.
 import ./cave { Cave }
+import ./dripstone
 import ./report { passable_width }
 import ./rules/rock { Amount }
 
 // `river` is the river's height in that year.
 pub data Opening { year: Int, river: F64 }
 
-// Each list has an entry for each joint. `water` is what ran through it in the latest step.
+// Each list has an entry for each joint. `water` is what ran through it in the latest step, and
+// `stalactites` has the length of its longest, in millimeters.
 pub type Logbook {
   pub readonly water: List<Amount>,
   pub readonly openings: List<Opening?>,
   pub readonly abandoned_since: List<Int?>,
+  pub readonly stalactites: List<Size>,
 }
   claim @openings.size == @water.size and @abandoned_since.size == @water.size
+  claim @stalactites.size == @water.size
   // Once a passage has opened, its date never changes.
   claim every method {
     @openings.size == old @openings.size
@@ -25,6 +29,7 @@ pub fn Logbook.new(cave: Cave) -> Logbook {
     water: List.filled(size, 0),
     openings: List.filled(size, none),
     abandoned_since: List.filled(size, none),
+    stalactites: List.filled(size, 0),
   }
 
   logbook.follow(cave, 0)
@@ -46,5 +51,7 @@ pub fn Logbook.follow(edit self, cave: Cave, year: Int) {
     } else if @abandoned_since[k] is none {
       @abandoned_since[k] = year
     }
+
+    @stalactites[k] = dripstone.after_step(@stalactites[k], cave, k, @water[k])
   }
 }
