@@ -63,6 +63,7 @@ footer {
 .notebook p { margin: 0 0 0.3rem; font-size: 0.88rem; line-height: 1.3; color: #c4b8ad; }
 .notebook .size { color: #f0c584; }
 .notebook .date { margin: 0; font-style: italic; color: #e9d6b4; }
+.notebook .dripstone { margin: 0; color: #fff3de; }
 .notebook .wet { color: #62dcc0; }
 .air { fill: #e9b468; }
 .water { fill: #18a8a4; }

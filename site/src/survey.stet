@@ -21,6 +21,7 @@ pub table Kind | title: Str | origin: Str {
 }
 
 // `stream` is a fraction of one sinkhole's rain, and `water_depth` is measured from the floor.
+// `longest_stalactite` is in millimeters.
 pub data Survey {
   kind: Kind,
   shape: Shape,
@@ -28,6 +29,7 @@ pub data Survey {
   water_depth: F64,
   opening: Opening?,
   abandoned_since: Int?,
+  longest_stalactite: Size = 0,
 }
 
 pub fn Survey.near(place: Vec2, cave: Cave, logbook: Logbook) -> Survey? {
@@ -45,6 +47,7 @@ pub fn Survey.near(place: Vec2, cave: Cave, logbook: Logbook) -> Survey? {
     water_depth: (surface - floor).clamp(0.0, form.height()),
     opening: logbook.openings[k],
     abandoned_since: logbook.abandoned_since[k],
+    longest_stalactite: logbook.stalactites[k],
   }
 }
 
@@ -101,6 +104,13 @@ pub fn Survey.condition(self) -> Text {
   } else {
     "A stream of {carrying}."
   }
+}
+
+// Those under 10 cm aren't worth a note.
+pub fn Survey.stalactites(self) -> Text? {
+  if @longest_stalactite < 100 { return none }
+  tenths = (@longest_stalactite + 50) / 100
+  "Stalactites up to {tenths / 10}.{tenths % 10} m long"
 }
 
 pub fn Survey.dates(self) -> List<Text> {

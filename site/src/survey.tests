@@ -31,6 +31,13 @@ test "a survey gives a passage's size, and says what the water is doing" {
   expect Survey { ..stream, abandoned_since: 1050 }.dates() == ["Abandoned since year 1,050"]
   opening = Opening { year: 30_250, river: each(57.5, 58.0, 58.49) }
   expect Survey { ..stream, opening }.dates() == ["Opened in year 30,250, with the river at 58 m"]
+
+  expect stream.stalactites() is none
+  expect Survey { ..stream, longest_stalactite: 99 }.stalactites() is none
+  for (longest, length) in [(100, "0.1"), (149, "0.1"), (150, "0.2"), (950, "1.0"), (1327, "1.3")] {
+    expect Survey { ..stream, longest_stalactite: longest }.stalactites()
+      == "Stalactites up to {length} m long"
+  }
 }
 
 expect Survey.near(vec2(100, 50), Cave.new(1), Logbook.new(Cave.new(1))) is none

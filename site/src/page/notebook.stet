@@ -10,6 +10,7 @@ pub view Notebook(survey: Survey) {
       <p>{survey.kind.origin}</p>
       <p class="condition" class.wet={survey.abandoned_since is none}>{survey.condition()}</p>
       for line in survey.dates() { <p class="date">{line}</p> }
+      if survey.stalactites() is some(line) { <p class="dripstone">{line}</p> }
     </div>
   </aside>
 }
