@@ -11,6 +11,10 @@ pub const stalagmite_share = 0.5
 
 pub fn meters(millimeters: Int) -> F64 { F64(millimeters) / 1000.0 }
 
+// How wide a stalactite of this length is at its root, and so is its stalagmite. Both are in
+// meters.
+pub fn thickness(length: F64) -> F64 { length.sqrt() * 0.28 }
+
 // What becomes of a joint's longest stalactite in a step when `water` has run through the joint.
 pub fn after_step(longest: Size, cave: Cave, k: Size, water: Int) -> Size {
   if not is_dry(cave, k, water) { return 0 }

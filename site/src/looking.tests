@@ -14,6 +14,26 @@ pub fn open_world() -> BrowserTab {
   tab
 }
 
+pub fn open_chart() -> BrowserTab {
+  tab = open_world()
+  show_chart(tab)
+  tab
+}
+
+// The window is made tall enough for the picture to keep its 544 by 320 pixels.
+pub fn show_chart(tab: BrowserTab) {
+  tab.click("History")
+  tab.resize(544, 600)
+  for _ in 0..3 {
+    below = tab.bounding_box(css("main")).height - tab.bounding_box(css("canvas")).height
+    tab.resize(544, 320 + below.round().to_int_clamped())
+  }
+}
+
+pub fn point_at_chart(tab: BrowserTab, place: F64) {
+  tab.point_at(css(".plot"), tab.bounding_box(css(".plot")).width * place, 30.0)
+}
+
 pub fn draw(tab: BrowserTab) {
   tab.set_gpu_drawing(true)
   wait(250ms)

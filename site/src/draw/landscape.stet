@@ -28,16 +28,21 @@ pub fn color_at(at: Vec2, hollows: Texture, depths: Grid<F32>, stage: Stage) -> 
   color
 }
 
-// A tunnel's ragged edge can stray over shale, so the shale is drawn in front of it.
+// How much of a pixel of rock is open. A tunnel's ragged edge can stray over shale, so the shale is
+// drawn in front of it.
+pub fn opening(spot: Spot, hollow: Hollow, stage: Stage) -> F32 {
+  stage.cover(min(hollow.inside, min(-spot.inside_shale(stage), spot.flat.y)))
+}
+
 fn cut_face(at: Vec2, spot: Spot, light: Rgb, hollows: Texture, stage: Stage) -> Rgb {
   (rock, hollow) = (spot.color(stage), Hollow.at(at, hollows, stage))
-  opening = stage.cover(min(hollow.inside, min(-spot.inside_shale(stage), spot.flat.y)))
+  open = opening(spot, hollow, stage)
   rim = smoothstep(-0.7, 0, hollow.inside).powi(2) * saturate(hollow.inside + 0.7)
   lamp = lamplight.light_at(at, hollows, stage)
   ambient = light * (lamplight.dazzle(at, stage) * (1 + rim * 0.9))
   face = rock * (ambient + lamp * 0.25)
-  if opening == 0 { return face }
-  face.mix(hollow.color(at, rock, lamp, hollows, stage), opening)
+  if open == 0 { return face }
+  face.mix(hollow.color(at, rock, lamp, hollows, stage), open)
 }
 
 // The light dies away with depth, and catches the rock's edges.

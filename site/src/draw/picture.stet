@@ -7,6 +7,8 @@ import ../camera { Camera }
 import ../lamp { Lamp }
 import ../streams
 import ../world { World }
+import ./atlas
+import ./calcite { Spike }
 import ./cracks
 import ./damp
 import ./figures
@@ -17,7 +19,7 @@ import ./landscape
 import ./sparks
 import ./stage { Stage }
 import ./trees
-import ./tunnels
+import ./tunnels { Tunnel }
 import ./waterfalls
 
 pub fn draw(world: World, camera: Camera, lamp: Lamp, canvas: HTMLCanvasElement) {
@@ -34,28 +36,48 @@ pub fn draw(world: World, camera: Camera, lamp: Lamp, canvas: HTMLCanvasElement)
     sinkholes: ground.sinkholes_of(world),
   }
 
+  passages = gpu.Buffer.of(tunnels.of(world))
   hollows = frame.render_to_texture(frame.width, frame.height, transparent, (edit pass) => {
     pass.camera = stage.view
-    map_hollows(edit pass, world)
+    map_hollows(edit pass, passages)
   })
+
+  spikes = calcite.of(world)
+  walls = if spikes.is_empty() { none } else { some(atlas.draw(edit frame, passages)) }
 
   depths = damp.depths_of(world.cave)
   scene = frame.render_to_texture(frame.width, frame.height, transparent, (edit pass) => {
     pass.camera = stage.view
     pass.fill(pixel => landscape.color_at(pixel.position_2d(), hollows, depths, stage))
     draw_water(edit pass, world, hollows, stage)
+    if walls is some(map) { draw_calcite(edit pass, spikes, map, hollows, stage) }
     draw_life(edit pass, world, hollows, stage)
   })
 
   finish(frame, scene, stage)
 }
 
-fn map_hollows(edit pass: RenderPass, world: World) {
+fn map_hollows(edit pass: RenderPass, passages: gpu.Buffer<Tunnel>) {
   pass.draw_quads(
-    gpu.Buffer.of(tunnels.of(world)),
+    passages,
     :max,
     tunnel => tunnel.quad(),
     (pixel, tunnel) => tunnel.map_at(pixel.position_2d()),
+  )
+}
+
+fn draw_calcite(
+  edit pass: RenderPass,
+  spikes: [Spike],
+  walls: Texture,
+  hollows: Texture,
+  stage: Stage,
+) {
+  pass.draw_quads(
+    gpu.Buffer.of(spikes),
+    :premultiplied,
+    spike => spike.quad(walls, stage),
+    (pixel, spike) => spike.color_at(pixel.position_2d(), pixel.uv, hollows, stage),
   )
 }
 

@@ -5,13 +5,15 @@ import ../land/network { Network, is_on_cliff }
 import ../land/shape { Shape }
 import ../lines { distance_to_line, progress_along }
 import ../streams { Stream }
-import ../surfaces { Levels }
+import ../surfaces { Levels, least_stream }
+import ../water/chemistry { full_stream }
 import ../world { World }
 import ./hollows { Hollow, margin }
 import ./stage { wobble }
 
 // `from` and `to` are the ends of the tube's center line, and the slot's is `slot_lift` above that.
-// `is_shaft_rounded` is for a shaft that has grown up against shale.
+// `is_shaft_rounded` is for a shaft that has grown up against shale. `has_stream` is for
+// water that can be seen to run, and is more than a trickle for the passage's size.
 pub data Tunnel {
   from: Vec2,
   to: Vec2,
@@ -24,6 +26,7 @@ pub data Tunnel {
   levels: Levels,
   stream: F32,
   acidity: F32,
+  has_stream: Bool = false,
 }
 
 pub fn of(world: World) -> List<Tunnel> {
@@ -31,7 +34,11 @@ pub fn of(world: World) -> List<Tunnel> {
   for k, channel in world.cave.channels.joints {
     if channel.width <= 0.2 { continue }
     levels = surfaces.levels(world.cave, k, world.streams[k].water)
-    tunnels.push(Tunnel.new(world.cave.network, k, channel.shape, levels, world.streams[k]))
+    var tunnel = Tunnel.new(world.cave.network, k, channel.shape, levels, world.streams[k])
+    water = (F64(tunnel.stream) * F64(full_stream)).to_int_clamped()
+    tunnel.has_stream =
+      tunnel.stream >= least_stream and not world.cave.rock.passages[k].is_abandoned(water)
+    tunnels.push(tunnel)
   }
 
   tunnels

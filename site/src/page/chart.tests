@@ -1,6 +1,6 @@
 import shading { vec2 }
 import test_tabs { BrowserTab, css, role, wait }
-import ../looking { click_at, color_at, drag, draw, open_world, point_at, wateriness }
+import ../looking { click_at, color_at, drag, draw, open_chart, open_world, point_at, point_at_chart, wateriness }
 import ../world { World }
 
 with test_tabs
@@ -57,23 +57,6 @@ test "with the chart open, nothing covers the cave, even on a phone with the not
     is_in_sky = notebook.y + notebook.height < middle_y - 40.0 * scale
     expect is_in_sky or notebook.x > middle_x + 76.0 * scale
   }
-}
-
-// A window that's tall enough for the picture to keep its 544 by 320 pixels, with the chart open.
-fn open_chart() -> BrowserTab {
-  tab = open_world()
-  tab.click("History")
-  tab.resize(544, 600)
-  for _ in 0..3 {
-    below = tab.bounding_box(css("main")).height - tab.bounding_box(css("canvas")).height
-    tab.resize(544, 320 + below.round().to_int_clamped())
-  }
-
-  tab
-}
-
-fn point_at_chart(tab: BrowserTab, place: F64) {
-  tab.point_at(css(".plot"), tab.bounding_box(css(".plot")).width * place, 30.0)
 }
 
 fn totals(tab: BrowserTab) -> List<Text> { tab.texts(css(".totals dd")) }
