@@ -66,6 +66,7 @@ footer {
 .notebook .dripstone { margin: 0; color: #fff3de; }
 .notebook .wet { color: #62dcc0; }
 .air { fill: #e9b468; }
+.stalactite, .stalagmite { fill: #fffaf0; stroke: #8a6238; stroke-width: 0.035; }
 .water { fill: #18a8a4; }
 .caver { fill: #d9cdbf; }
 .caver path { fill: none; stroke: #d9cdbf; stroke-width: 0.17; stroke-linecap: round; stroke-linejoin: round; }

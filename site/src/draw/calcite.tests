@@ -92,6 +92,15 @@ fn is_pale(tab: BrowserTab, spike: Spike, root: Vec2, along: F32) -> Bool {
   color.b > 110 and color.b * 10 > color.r * 7
 }
 
+// How many meters from the middle of the notebook's drawing the longest pair's tips are.
+fn tips_in_section(tab: BrowserTab) -> (F64, F64) {
+  section = tab.bounding_box(css(".notebook svg"))
+  (center, meter) = (section.y + section.height / 2.0, section.height / 8.4)
+  above = tab.bounding_box(css(".stalactite:nth-last-of-type(2)"))
+  below = tab.bounding_box(css(".stalagmite:last-of-type"))
+  ((center - above.y - above.height) / meter, (below.y - center) / meter)
+}
+
 fn look_back(tab: BrowserTab, year: Int) {
   point_at_chart(tab, F64(year) / 100_000.0)
   tab.pointer_down()
@@ -127,16 +136,23 @@ test "the lamp finds the top tube hung with calcite, to scale, and less of it in
   expect is_pale(tab, stalagmite, floor, 0.45)
   expect not is_pale(tab, stalactite, roof, 1.45) and not is_pale(tab, stalagmite, floor, 0.8)
 
+  // The tube's roof and floor are each 2.08 m from its middle.
+  (upper, lower) = tips_in_section(tab)
+  expect (upper - (2.08 - 1.33)).abs() < 0.05 and (lower - (2.08 - 0.66)).abs() < 0.05
+  expect tab.count(css(".stalactite")) == 5 and tab.count(css(".stalagmite")) == 5
+
   show_chart(tab)
   look_back(tab, 50_000)
   draw(tab)
   expect tab.texts(css(".dripstone")) == ["Stalactites up to 0.3 m long"]
   expect is_pale(tab, stalactite, roof, 0.1) and not is_pale(tab, stalactite, roof, 0.45)
   expect not is_pale(tab, stalagmite, floor, 0.3)
+  expect (tips_in_section(tab).0 - (2.08 - 0.33)).abs() < 0.05
 
   for year in [20_000, 36_000] {
     look_back(tab, year)
     expect tab.count(css(".notebook")) == 1 and tab.count(css(".dripstone")) == 0
+    expect (tab.count(css(".stalactite")) == 0) == (year == 20_000)
   }
 
   tab.click("Back to now")
