@@ -84,9 +84,9 @@ main:has(.history) h1 { position: absolute; opacity: 0; }
 .history {
   display: grid; gap: 0 0.5rem; padding: 0.3rem 1.4rem 0; border-top: 1px solid #fff2; background: #14110f;
   grid-template:
-    "when    when  when" 2.1rem
-    "heights plot  bars" clamp(4.5rem, min(20vh, 30vw), 15rem)
-    ".       years .   " 1.3rem / 2.3rem minmax(0, 1fr) 17%;
+    "when    when  title title" 2.1rem
+    "heights plot  plot  bars " clamp(4.5rem, min(20vh, 30vw), 15rem)
+    ".       years years .    " 1.3rem / 2.3rem minmax(0, 1fr) 12rem 17%;
   font-size: 0.75rem; font-variant-numeric: tabular-nums; color: #b3a79f;
 }
 .history p { margin: 0; }
@@ -111,7 +111,7 @@ main:has(.history) h1 { position: absolute; opacity: 0; }
 .mark::before { content: ""; position: absolute; inset: -4px calc(50% - 4px) auto; height: 8px; border-radius: 50%; background: #e9d6b4; }
 .bars { grid-area: bars; }
 .bars rect { fill: #e9b468; }
-.longest { grid-area: plot / plot / bars / bars; place-self: start end; z-index: 1; padding: 0.1rem 0.3rem; pointer-events: none; line-height: 1.2; }
+.longest { grid-area: title; place-self: end; padding-bottom: 0.15rem; text-align: end; line-height: 1.2; }
 .longest small { color: #e9b468; }
 
 /* The heading leaves room for the notebook, or in a narrow window gives way to it. */
@@ -137,7 +137,7 @@ main:has(.history) h1 { position: absolute; opacity: 0; }
   .totals { gap: 0 1rem; font-size: 0.8rem; }
   .controls { column-gap: 0.3rem; }
   .controls label { margin-inline-end: 0.2rem; font-size: 0.8rem; }
-  .history { padding-inline: 0.5rem; column-gap: 0.3rem; grid-template-columns: 2rem minmax(0, 1fr) 15%; font-size: 0.68rem; }
+  .history { padding-inline: 0.5rem; column-gap: 0.3rem; grid-template-columns: 2rem minmax(0, 1fr) 10rem 15%; font-size: 0.68rem; }
   .when { font-size: 0.8rem; }
   .zoom { display: none; }
   .labels > span { font-size: 0.65rem; }
@@ -161,4 +161,19 @@ main:has(.history) h1 { position: absolute; opacity: 0; }
   .level { translate: -55% -50%; }
   .handle { translate: -65% 0; }
   main:has(.history) .notebook { width: calc(100vw - 0.8rem); }
+
+  /* The bars' title needs a row to itself here. */
+  .history {
+    grid-template:
+      "when    when  when " 2.1rem
+      "title   title title" auto
+      "heights plot  bars " clamp(4.5rem, min(20vh, 30vw), 15rem)
+      ".       years .    " 1.3rem / 2rem minmax(0, 1fr) 15%;
+  }
+}
+
+/* The narrowest phones only have room for the notebook's six lines if none of them wraps. */
+@media (max-width: 350px) {
+  main:has(.history) .notebook svg { width: 3.6rem; height: 3.6rem; }
+  main:has(.history) .totals { column-gap: 0.4rem; }
 }

@@ -1,6 +1,8 @@
 import shading { vec2 }
 import test_tabs { BrowserTab, css, role, wait }
-import ../looking { click_at, color_at, drag, draw, open_chart, open_world, point_at, point_at_chart, wateriness }
+import ../looking {
+  click_at, color_at, drag, draw, open_chart, open_world, point_at, point_at_chart, wateriness,
+}
 import ../world { World }
 
 with test_tabs
@@ -31,6 +33,27 @@ test "History opens and closes a chart of the river, its levels and the rock rem
   expect tab.count(css(".history")) == 0
 }
 
+// Resizes the window, and lights the first rock's top tube.
+fn expect_cave_uncovered(tab: BrowserTab, width: Int, height: Int) {
+  tab.resize(width, height)
+  wait(250ms)
+  (picture, chart) = (tab.bounding_box(css("canvas")), tab.bounding_box(css(".history")))
+  controls = tab.bounding_box(css(".controls"))
+  expect picture.y + picture.height <= chart.y + 0.5 and picture.height > F64(height) / 2.0
+  expect chart.x + chart.width <= F64(width) and controls.y + controls.height <= F64(height)
+  expect tab.bounding_box(css(".plot")).width * 0.75 >= chart.width / 2.0
+
+  // The slice is 272 m by 160 m, and its middle is 128 m from the left and 66 m high.
+  scale = min(picture.width / 272.0, picture.height / 160.0)
+  (middle_x, middle_y) = (picture.width / 2.0, picture.height / 2.0)
+  tab.point_at(css("canvas"), middle_x + 44.0 * scale, middle_y - 9.4 * scale)
+  wait(250ms)
+  expect tab.texts(css(".notebook h2")) == ["Tube"]
+  notebook = tab.bounding_box(css(".notebook"))
+  is_in_sky = notebook.y + notebook.height < middle_y - 40.0 * scale
+  expect is_in_sky or notebook.x > middle_x + 76.0 * scale
+}
+
 test "with the chart open, nothing covers the cave, even on a phone with the notebook out" {
   set_time_limit(5m)
   tab = open_world()
@@ -39,23 +62,44 @@ test "with the chart open, nothing covers the cave, even on a phone with the not
   tab.click("Pause")
   tab.click("History")
   for (width, height) in [(320, 640), (360, 640), (390, 800), (844, 390), (1280, 720)] {
+    expect_cave_uncovered(tab, width, height)
+  }
+}
+
+fn expect_title_apart(tab: BrowserTab) {
+  (title, chart) = (tab.bounding_box(css(".longest")), tab.bounding_box(css(".history")))
+  expect tab.has_text(css(".longest"), "Rock removed, most at")
+  expect not tab.overflows_horizontally(css(".longest"))
+  expect chart.x <= title.x and title.x + title.width <= chart.x + chart.width
+  expect chart.y <= title.y
+  for drawing in [".plot", ".bars"] {
+    expect title.y + title.height <= tab.bounding_box(css(drawing)).y + 0.01
+  }
+
+  last = tab.bounding_box(css(".when > :last-child"))
+  expect last.x + last.width <= title.x or last.y + last.height <= title.y + 0.01
+}
+
+test "in year 100,000 the bars' title has its own place, and the fullest notebook covers no cave" {
+  set_time_limit(15m)
+  tab = open_world()
+  tab.click("3×")
+  wait(55750ms)
+  tab.click("Pause")
+  tab.click("History")
+  for (width, height) in [(320, 640), (360, 640), (390, 800), (844, 390), (1280, 720)] {
+    expect_cave_uncovered(tab, width, height)
+    expect tab.count(css(".date")) == 2 and tab.count(css(".dripstone")) == 1
+  }
+
+  for (width, height) in [(1280, 760), (390, 800), (844, 390), (320, 640), (701, 700), (568, 320)] {
     tab.resize(width, height)
     wait(250ms)
-    (picture, chart) = (tab.bounding_box(css("canvas")), tab.bounding_box(css(".history")))
-    controls = tab.bounding_box(css(".controls"))
-    expect picture.y + picture.height <= chart.y + 0.5 and picture.height > F64(height) / 2.0
-    expect chart.x + chart.width <= F64(width) and controls.y + controls.height <= F64(height)
-    expect tab.bounding_box(css(".plot")).width * 0.75 >= chart.width / 2.0
-
-    // The slice is 272 m by 160 m, and its middle is 128 m from the left and 66 m high.
-    scale = min(picture.width / 272.0, picture.height / 160.0)
-    (middle_x, middle_y) = (picture.width / 2.0, picture.height / 2.0)
-    tab.point_at(css("canvas"), middle_x + 44.0 * scale, middle_y - 9.4 * scale)
-    wait(250ms)
-    expect tab.texts(css(".notebook h2")) == ["Tube"]
-    notebook = tab.bounding_box(css(".notebook"))
-    is_in_sky = notebook.y + notebook.height < middle_y - 40.0 * scale
-    expect is_in_sky or notebook.x > middle_x + 76.0 * scale
+    expect_title_apart(tab)
+    press(tab, "left")
+    expect tab.is_visible("Back to now")
+    expect_title_apart(tab)
+    press(tab, "end")
   }
 }
 
