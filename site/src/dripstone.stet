@@ -1,7 +1,10 @@
 // How stalactites grow. A passage's are all known from its longest, which is counted in
 // millimeters.
 import ./cave { Cave }
+import ./land/network { Network }
+import ./land/shape { Shape }
 import ./report { passable_width }
+import ./rules/rock { Passage }
 
 // A step is 50 years, so this is 1 cm in 500.
 const growth_per_step = 1
@@ -15,8 +18,43 @@ pub fn meters(millimeters: Int) -> F64 { F64(millimeters) / 1000.0 }
 // meters.
 pub fn thickness(length: F64) -> F64 { length.sqrt() * 0.28 }
 
+// Whether a passage runs along the beds, with no more than a trickle, and with the water below its
+// roof at both ends.
+pub spec fn is_clear_of_water(
+  network: Network,
+  k: Size,
+  passage: Passage,
+  heads: [F64],
+  water: Int,
+) -> Bool {
+  joint = network.joints[k]
+  form = Shape.new(joint, passage)
+  joint.course == :along
+    and 50 * water <= passage.tube + passage.canyon
+    and joint.a < heads.size
+    and joint.b < heads.size
+    and heads[joint.a] < F64(network.junctions[joint.a].y) + form.center + form.radius
+    and heads[joint.b] < F64(network.junctions[joint.b].y) + form.center + form.radius
+}
+
+// Whether the longest stalactite should go from `was` to `now` millimeters in a step.
+pub spec fn follows_rule(was: Int, now: Int, cave: Cave, k: Size, water: Int) -> Bool {
+  channel = cave.channels.joints[k]
+  grown = F64(was + 1) / 1000.0
+  if not (channel.width >= 0.7
+      and is_clear_of_water(cave.network, k, cave.rock.passages[k], cave.table.heads, water)) {
+    now == 0
+  } else if grown <= channel.shape.height() / 1.5 and grown <= headroom(cave, k) {
+    now == was + 1
+  } else {
+    now == was
+  }
+}
+
 // What becomes of a joint's longest stalactite in a step when `water` has run through the joint.
 pub fn after_step(longest: Size, cave: Cave, k: Size, water: Int) -> Size {
+  claim follows_rule(longest, result, cave, k, water)
+
   if not is_dry(cave, k, water) { return 0 }
   meets_stalagmite = cave.channels.joints[k].shape.height() / (1.0 + stalagmite_share)
   grown = longest + growth_per_step

@@ -1,6 +1,9 @@
 // The moments that can be looked back at.
 import ./cave { Cave }
+import ./dripstone
+import ./land/network { Network }
 import ./logbook { Logbook }
+import ./rules/rock { Passage }
 import ./snapshot { Snapshot }
 import ./story { Story }
 import ./streams { Stream }
@@ -23,6 +26,8 @@ pub data Moment {
 }
 
 fn Moment.new(cave: Cave, streams: [Stream], story: Story, logbook: Logbook) -> Moment {
+  claim if logbook.hangs_dry_in(cave) { result.hangs_dry_in(cave.network) }
+
   Moment {
     snapshot: Snapshot.new(cave),
     story,
@@ -36,6 +41,17 @@ pub fn Moment.year(self) -> Int { @story.years }
 
 pub fn Moment.streams(self) -> List<Stream> {
   List.filled_by(@water.size, k => Stream { water: @water[k], acid: @acid[k] })
+}
+
+// Whether no stalactite was under water or over a stream.
+spec fn Moment.hangs_dry_in(self, network: Network) -> Bool {
+  @logbook.stalactites.size == network.joints.size
+    and @snapshot.tubes.size == network.joints.size
+    and every k, longest in @logbook.stalactites {
+      passage = Passage { tube: @snapshot.tubes[k], canyon: @snapshot.canyons[k] }
+      longest == 0
+        or dripstone.is_clear_of_water(network, k, passage, @snapshot.heads, @logbook.water[k])
+    }
 }
 
 // The river's height in a year.
@@ -60,16 +76,24 @@ pub spec fn History.leads_to(self, cave: Cave, year: Int) -> Bool {
   every moment in @moments { moment.year() <= year and moment.snapshot.leads_to(cave) }
 }
 
+pub spec fn History.hangs_dry_in(self, network: Network) -> Bool {
+  every moment in @moments { moment.hangs_dry_in(network) }
+}
+
 pub fn History.new() -> History { History {} }
 
 // Call this at year 0, and after each step of the cave.
 pub fn History.follow(edit self, cave: Cave, streams: [Stream], story: Story, logbook: Logbook) {
   proved require @leads_to(cave, story.years)
+  proved require @hangs_dry_in(cave.network) and logbook.hangs_dry_in(cave)
+  claim @hangs_dry_in(cave.network)
 
   // A moment is never altered, and a new one is of the cave as it is now.
   claim every moment in @moments {
     (any kept in old @moments { identical(kept, moment) })
-      or (moment.year() == story.years and moment.snapshot.is_of(cave))
+      or (moment.year() == story.years
+        and moment.snapshot.is_of(cave)
+        and identical(moment.logbook, logbook))
   }
 
   // Only moments after year 200,000 are ever dropped, and never a level's.

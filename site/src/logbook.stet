@@ -23,7 +23,23 @@ pub type Logbook {
       and every k, opening in old @openings { opening is none or identical(@openings[k], opening) }
   }
 
+// Whether no stalactite is under water or over a stream in this cave.
+pub spec fn Logbook.hangs_dry_in(self, cave: Cave) -> Bool {
+  @stalactites.size == cave.network.joints.size and every k, longest in @stalactites {
+    longest == 0
+      or dripstone.is_clear_of_water(
+        cave.network,
+        k,
+        cave.rock.passages[k],
+        cave.table.heads,
+        @water[k],
+      )
+  }
+}
+
 pub fn Logbook.new(cave: Cave) -> Logbook {
+  claim result.hangs_dry_in(cave)
+
   size = cave.network.joints.size
   var logbook = Logbook {
     water: List.filled(size, 0),
@@ -38,6 +54,35 @@ pub fn Logbook.new(cave: Cave) -> Logbook {
 
 // Call this after each step of the cave.
 pub fn Logbook.follow(edit self, cave: Cave, year: Int) {
+  require @water.size == cave.network.joints.size
+  claim every k, water in @water {
+    water == cave.flow.currents.sum(current => if current.branch.joint == k {
+      Int(current.water)
+    } else {
+      0
+    })
+  }
+
+  claim every k, was in old @stalactites {
+    dripstone.follows_rule(was, @stalactites[k], cave, k, @water[k])
+  }
+
+  claim @hangs_dry_in(cave)
+
+  // A stalactite never gets shorter while its passage stays dry.
+  claim every k, was in old @stalactites {
+    if cave.channels.joints[k].width >= 0.7
+        and dripstone.is_clear_of_water(
+          cave.network,
+          k,
+          cave.rock.passages[k],
+          cave.table.heads,
+          @water[k],
+        ) {
+      @stalactites[k] >= was
+    }
+  }
+
   @water.fill(0)
   for current in cave.flow.currents { @water[current.branch.joint] += current.water }
 

@@ -37,6 +37,9 @@ pub type World {
   descent: Descent = Descent { goal: highest_river, speed: 0.0 },
 }
   claim @history.leads_to(@cave, @story.years)
+  // No stalactite is under water or over a stream, now or in any moment.
+  claim @logbook.hangs_dry_in(@cave)
+  claim @history.hangs_dry_in(@cave.network)
   // Nothing that happens to the world, or that a person does to it, gives any rock back.
   claim every method { @cave.grew_from(old @cave) }
   // Nor does anything alter a moment, or add one to the years that have gone by.
@@ -49,6 +52,7 @@ pub type World {
   claim every method except [advance] {
     identical(@cave.rock, old @cave.rock) and identical(@cave.channels, old @cave.channels)
   }
+  claim every method except [advance] { identical(@logbook, old @logbook) }
 
 pub fn World.new(seed: u16) -> World {
   var young = Cave.new(seed)
@@ -75,7 +79,11 @@ pub fn World.new(seed: u16) -> World {
 // A copy of the world as it was at one of its moments, with no motes, cavers or history of its own.
 pub fn World.in_year(self, year: Int) -> World {
   claim result.story.years == year and @cave.grew_from(result.cave)
-  claim any kept in @history.moments { kept.year() == year and kept.snapshot.is_of(result.cave) }
+  claim any kept in @history.moments {
+    kept.year() == year
+      and kept.snapshot.is_of(result.cave)
+      and identical(kept.logbook, result.logbook)
+  }
 
   moment = @history.moments.first_where(kept => kept.year() == year) else panic("no such moment")
   World {
@@ -96,6 +104,7 @@ pub fn World.advance(edit self, seconds: F64, pace: F64 = 1.0) {
   }
 
   claim Cave.new never called
+  claim if Cave.step never called { identical(@logbook, old @logbook) }
 
   @time += seconds
   funnels.follow(edit @funnels, @cave, F32(seconds))
