@@ -2,8 +2,7 @@
 // finds the roof and the floor there, since those are ragged and passages run into each other.
 import graphics { Texture }
 import shading {
-  Quad, Rgb, Rgba, Vec2, Vec3, gray, mix, noise, random, rgb, saturate, smoothstep, sqrt, vec2,
-  vec3,
+  Quad, Rgb, Rgba, Vec2, Vec3, gray, mix, noise, rgb, saturate, smoothstep, sqrt, vec2, vec3,
 }
 import ../cave { Cave }
 import ../dripstone { stalagmite_share, thickness }
@@ -14,7 +13,7 @@ import ./bedrock { Spot }
 import ./hollows { Hollow }
 import ./lamplight
 import ./landscape
-import ./stage { Stage }
+import ./stage { Stage, scatter }
 
 const pairs_per_meter = 2.2
 const pale = rgb(0.9, 0.84, 0.72)
@@ -43,13 +42,13 @@ fn hang(edit spikes: List<Spike>, cave: Cave, k: Size, longest: F64) {
   (from, to) = (cave.network.junctions[joint.a], cave.network.junctions[joint.b])
   within = min(inset, form.height() / 2.0)
   for n in 0..(joint.length * pairs_per_meter).ceil().to_int_clamped() {
-    luck = (k * 32 + n) * 2
-    at = from.mix(to, random(luck))
+    luck = scatter(vec2(F32(k), F32(n)))
+    at = from.mix(to, luck.x)
     roof = at + vec2(0, F32(form.floor() + form.height() - within))
 
     // A mouth's roof ends before its joint does.
     if roof.x > cliff_x(roof.y) - 0.8 { continue }
-    length = longest * if n == 0 { 1.0 } else { 0.12 + F64(random(luck + 1)).powi(2) * 0.7 }
+    length = longest * if n == 0 { 1.0 } else { 0.12 + F64(luck.y * luck.y) * 0.7 }
     width = F32(thickness(length))
     spikes.push(Spike { near: roof, outward: 1, length: F32(length), thickness: width })
     spikes.push(Spike {
