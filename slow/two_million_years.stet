@@ -1,11 +1,17 @@
 // Leaves the first rock alone to year 2,000,000, and checks that its history is still of use.
+import shading { vec2 }
 import ../site/src/report { Report }
+import ../site/src/survey { Survey }
 import ../site/src/timeline { Timeline }
 import ../site/src/world { World }
 
 fn totals(world: World, year: Int) -> (Int, Int) {
   report = Report.new(world.in_year(year))
   (report.passage_length, report.rock_removed)
+}
+
+fn top_tube_note(world: World) -> Text? {
+  (try Survey.near(vec2(172, 75.4), world.cave, world.logbook)).stalactites()
 }
 
 fn main() -> u8 {
@@ -24,6 +30,8 @@ fn main() -> u8 {
     and chart.moments[9..13] == [9000, 10_000, 10_650, 11_000]
     and [0, 10_000, 11_000, picked].map(year => totals(world, year))
       == [(0, 0), (14, 75), (140, 144), (400, 1958)]
+    and top_tube_note(world) == "Stalactites up to 2.8 m long"
+    and top_tube_note(world.in_year(100_000)) == "Stalactites up to 1.3 m long"
   Console.print(if is_right { "The history is as expected." } else { "The history is wrong." })
   if is_right { 0 } else { 1 }
 }
