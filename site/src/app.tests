@@ -488,3 +488,28 @@ test "without a GPU, the page says so" {
   tab = open_tab("/")
   expect tab.is_visible("This page needs WebGPU.") and not tab.is_visible("Pause")
 }
+
+test "an upright tube below the river is drawn full, and so is its cross section" {
+  set_time_limit(10m)
+  tab = open_world()
+  wait(110750ms)
+  tab.click("Pause")
+  (middle, tube) = (vec2(128, 66), vec2(175.5, 34.5))
+  for _ in 0..12 { tab.scroll_by(css("canvas"), 0.0, -300.0) }
+  for _ in 0..8 { drag(tab, tube, middle) }
+  wait(250ms)
+  expect tab.texts(css(".totals dd"))[0] == "66,000"
+  expect tab.texts(css(".condition")) == ["Flooded, with 6% of a sinkhole’s rain."]
+  radius = tab.attribute(css("#passage circle"), "r")?.to_float() else panic("it has a radius")
+  expect tab.attribute(css(".notebook .water"), "y")?.to_float() == -radius
+
+  // At the most zoom, a meter is as long as 8 are in the whole slice.
+  tab.hover("Pause")
+  wait(1s)
+  draw(tab)
+  for (place, is_wet) in [
+    (vec2(175.7, 34.7), true), (vec2(175.5, 35.7), true), (vec2(175.2, 37), false),
+  ] {
+    expect (wateriness(color_at(tab, middle + (place - tube) * 8)) > 30) == is_wet
+  }
+}
