@@ -1,4 +1,7 @@
-import ./draw/tunnels
+import random
+import ./draw/tunnels { Tunnel }
+import ./land/network { column_count }
+import ./playing { meddle, step }
 import ./draw/hollows { margin }
 import ./report { Report }
 import ./timeline { Timeline }
@@ -42,4 +45,88 @@ test "the first rock's upright tubes have water up to the water table, and air a
   expect is_drawn_wet(world, vec2(28, 14)) and not is_drawn_wet(world, vec2(28, 14.3))
   shaft = Survey.near(vec2(28.4, 15.8), world.cave, world.logbook) else panic("there's a shaft")
   expect shaft.kind == :shaft and shaft.water_depth == 0.0
+}
+
+// The water table, as the rock is tinted by it. At a junction that's no more than damp, that's the
+// river or the water in the bed beneath.
+fn table_at(cave: Cave, junction: Size) -> F32 {
+  (heads, beneath) = (cave.table.heads, max(junction - column_count, 0))
+  if is_ponded(cave, junction) { return F32(heads[junction]) }
+  F32(
+    min(
+      heads[junction],
+      if is_ponded(cave, beneath) { heads[beneath] } else { cave.boundary.river },
+    )
+  )
+}
+
+// Places down the middle of a passage and along its bottom, each with how far along it is.
+fn places_in(tunnel: Tunnel) -> List<(F32, Vec2)> {
+  var places = List<(F32, Vec2)>()
+  for n in 0..=4 {
+    progress = F32(n) / 4
+    middle = tunnel.from.mix(tunnel.to, progress)
+    places.push((progress, middle))
+    if not tunnel.is_shaft {
+      places.push((progress, middle - vec2(0, (tunnel.radius + tunnel.slot_depth) * 0.9)))
+    }
+  }
+
+  places + [(1, tunnel.to - vec2(0, tunnel.radius * 0.9))]
+}
+
+// Returns how many places were more than a meter below the water table.
+fn expect_water_shown(world: World) -> Int {
+  (cave, passages) = (world.cave, tunnels.of(world))
+  joints = List
+    .filled_by(cave.network.joints.size, k => k)
+    .filter(k => cave.channels.joints[k].width > 0.2)
+  var deep = 0
+  for n, tunnel in passages {
+    joint = cave.network.joints[joints[n]]
+    (first, last) = (table_at(cave, joint.a), table_at(cave, joint.b))
+    highest_head = F32(max(cave.table.heads[joint.a], cave.table.heads[joint.b]))
+    for (progress, at) in places_in(tunnel) {
+      texel = tunnel.map_at(at)
+      if texel.r <= margin { continue }
+
+      // A stream is drawn up to about a meter deep, whatever its head.
+      if at.y > highest_head + 2.5 { expect texel.b <= margin }
+      if at.y >= mix(first, last, progress) - 1 { continue }
+      deep += 1
+      expect texel.b > margin
+
+      // The search for a passage is slow, so it's left to those that reach near the surface.
+      if max(tunnel.from.y, tunnel.to.y) < min(first, last) - 2 { continue }
+      survey = Survey.near(at, cave, world.logbook) else continue
+      if survey.shape == cave.channels.joints[joints[n]].shape { expect survey.water_depth > 0.0 }
+    }
+  }
+
+  deep
+}
+
+test "however a cave is played with, no passage is shown empty well below the water table" {
+  set_time_limit(5m)
+  seed = u16(each(3, 8, 11, 14, 27))
+  var world = World.new(seed), rng = random.new(seed), deep = 0
+  for n in 0..1500 {
+    if not world.story.levels.is_empty() { meddle(edit world, edit rng) }
+    step(edit world)
+    if n % 30 == 0 { deep += expect_water_shown(world) }
+  }
+
+  for year in 5000..=75_000 by 5000 { deep += expect_water_shown(world.in_year(year)) }
+  expect deep > 10_000
+}
+
+test "no passage is shown empty well below the water table, wherever the river is in an old level" {
+  set_time_limit(5m)
+  var world = World.new(each(3, 14))
+  watch_alone(edit world, 26_000)
+  for n in 0..40 {
+    world.obey(:drag_river(80.0 - F64(n) * 0.25))
+    world.advance(0.25)
+    expect expect_water_shown(world) > 0
+  }
 }
