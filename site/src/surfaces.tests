@@ -90,8 +90,9 @@ fn expect_water_shown(world: World) -> Int {
       texel = tunnel.map_at(at)
       if texel.r <= margin { continue }
 
-      // A stream is drawn up to about a meter deep, whatever its head.
-      if at.y > highest_head + 2.5 { expect texel.b <= margin }
+      // Above the heads, the only water is a stream along the beds.
+      has_stream = not tunnel.is_shaft and tunnel.stream >= least_stream
+      if at.y > highest_head + 0.01 and not has_stream { expect texel.b <= margin }
       if at.y >= mix(first, last, progress) - 1 { continue }
       deep += 1
       expect texel.b > margin
@@ -122,7 +123,7 @@ test "however a cave is played with, no passage is shown empty well below the wa
 
 test "no passage is shown empty well below the water table, wherever the river is in an old level" {
   set_time_limit(5m)
-  var world = World.new(each(3, 14))
+  var world = World.new(each(1, 3, 14))
   watch_alone(edit world, 26_000)
   for n in 0..40 {
     world.obey(:drag_river(80.0 - F64(n) * 0.25))

@@ -90,7 +90,7 @@ pub fn Tunnel.map_at(self, at: Vec2) -> Rgba {
 
 // A tube's round ends reach into its neighbors. Its stream spills away there, but a pool doesn't.
 fn Tunnel.water_level(self, at: Vec2) -> F32 {
-  past_ends = max(max(@from.x - at.x, at.x - @to.x), 0)
+  past_ends = if @is_shaft { 0 } else { max(max(@from.x - at.x, at.x - @to.x), 0) }
   max(mix(@levels.ends.x, @levels.ends.y, progress_along(at, @from, @to)) - past_ends, @levels.pool)
 }
 
