@@ -84,6 +84,20 @@ fn Story.level_under_way(self, cave: Cave) -> F64? {
 }
 
 pub fn Story.chapter(self, cave: Cave) -> Chapter {
+  // Nobody who has a sinkhole far inland is sent further from the cliff.
+  claim if result == :stranded {
+    every junction, at in cave.network.junctions {
+      if at.x <= 100 { not cave.boundary.sinkholes.has(junction) }
+    }
+  }
+
+  // Another level is only offered if the river can fall far enough below the newest to start one.
+  claim if result == :ripe {
+    cave.boundary.river > lowest_river
+      and @levels.last() is some(newest)
+      and newest - lowest_river >= least_drop
+  }
+
   if cave.boundary.sinkholes.is_empty() { return :dry }
   if @hanging >= stranding_steps { return :stranded }
   if @levels.is_empty() { return :seeping }
