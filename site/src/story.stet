@@ -22,14 +22,19 @@ const ripening_steps = 340
 // A race for the river is normally won in about half this many steps.
 const stranding_steps = 480
 
+// A sinkhole that's no more than this many meters from the left is as far inland as it need be.
+const far_inland: F32 = 100
+
 pub table Chapter | caption: Str {
   dry             | "No water is getting in. Click the ground to open a sinkhole."
   seeping         | "Rain is feeling its way through hairline cracks. The widest carry the most, and so widen fastest."
   breakthrough    | "One route has broken through to the river, and is taking the water from its rivals."
   rounding        | "Below the river’s level the passage is flooded, and opens into a round tube. Above it, streams cut canyons."
   ripe            | "This level has nearly stopped growing. Drag the river down to start another."
+  ripe_and_last   | "This level has nearly stopped growing. The valley has no room for another."
   capturing       | "The spring has been left hanging. Beneath the old passage, cracks are racing for the river."
   stranded        | "The water is escaping high on the cliff, and no crack is capturing it. Open a sinkhole further from the cliff."
+  lingering       | "The water still has an easy way out above the river, so a new level is slow to start."
   finished        | "The river can cut no deeper. Each story of the cave marks a height where it rested."
 }
 
@@ -99,10 +104,18 @@ pub fn Story.chapter(self, cave: Cave) -> Chapter {
   }
 
   if cave.boundary.sinkholes.is_empty() { return :dry }
-  if @hanging >= stranding_steps { return :stranded }
+  if @hanging >= stranding_steps {
+    return if has_inland_sinkhole(cave) { :lingering } else { :stranded }
+  }
+
   if @levels.is_empty() { return :seeping }
-  if @level_under_way(cave) is none { return :capturing }
+  level = @level_under_way(cave) else return :capturing
   if @growth < breakthrough_steps { return :breakthrough }
   if @growth < ripening_steps { return :rounding }
-  if cave.boundary.river > lowest_river { :ripe } else { :finished }
+  if cave.boundary.river <= lowest_river { return :finished }
+  if level - lowest_river >= least_drop { :ripe } else { :ripe_and_last }
+}
+
+fn has_inland_sinkhole(cave: Cave) -> Bool {
+  cave.boundary.sinkholes.any(sinkhole => cave.network.junctions[sinkhole].x <= far_inland)
 }

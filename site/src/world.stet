@@ -176,7 +176,7 @@ fn World.driest_place(self) -> Size {
 
 // Whether the newest level is fully grown, and the river hasn't yet begun to leave it.
 pub fn World.is_at_rest(self) -> Bool {
-  @story.chapter(@cave) == :ripe and @cave.boundary.river <= @descent.goal
+  @story.chapter(@cave) is :ripe | :ripe_and_last and @cave.boundary.river <= @descent.goal
 }
 
 pub fn World.stands(self) -> Stands {
