@@ -4,14 +4,28 @@ import shading { Vec2, vec2 }
 import test_tabs { BrowserTab, TestColor, css, open_blank_tab, wait }
 
 // The GPU is drawn in software, so frames are few and only those that are looked at are drawn.
-pub fn open_world() -> BrowserTab {
+pub fn open_world(has_touch: Bool = false) -> BrowserTab {
   tab = open_blank_tab()
+  if has_touch { tab.add_touch_screen() }
   tab.add_gpu()
   tab.resize(544, 320)
   tab.set_frame_rate(4)
   tab.set_gpu_drawing(false)
   tab.visit("/")
   tab
+}
+
+// The first rock, left alone to year 100,000 and paused.
+pub fn open_finished_cave(has_touch: Bool) -> BrowserTab {
+  tab = open_world(has_touch)
+  wait(167s)
+  tab.click("Pause")
+  tab
+}
+
+pub fn resize(tab: BrowserTab, width: Int, height: Int) {
+  tab.resize(width, height)
+  wait(250ms)
 }
 
 pub fn open_chart() -> BrowserTab {

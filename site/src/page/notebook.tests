@@ -1,3 +1,7 @@
+import shading { Vec2, vec2 }
+import test_tabs { BoundingBox, BrowserTab, css, wait }
+import ../looking { open_finished_cave, resize }
+
 const tube = Shape { radius: 2.0, slot_width: 0.0, slot_depth: 0.0 }
 const keyhole = Shape { radius: 1.0, slot_width: 0.8, slot_depth: 2.0 }
 const canyon = Shape { radius: 0.125, slot_width: 0.8, slot_depth: 2.75 }
@@ -5,3 +9,82 @@ const canyon = Shape { radius: 0.125, slot_width: 0.8, slot_depth: 2.75 }
 expect walls_at(0.0, tube) == (-2.0, 2.0) and walls_at(-1.2, tube) == (-1.6, 1.6)
 expect walls_at(0.0, keyhole) == (-2.0, 2.0) and walls_at(1.0, keyhole) == (-1.0, -1.0)
 expect walls_at(0.0, canyon) == (-1.5, 1.5) and walls_at(0.3, canyon) == (-1.375, 1.5)
+
+const top_tube = vec2(172, 75.4)
+
+// How many pixels there are to a meter, with no zoom. The whole view is 272 m by 160 m.
+fn scale_of(picture: BoundingBox) -> F64 { min(picture.width / 272.0, picture.height / 160.0) }
+
+// Where a place is drawn with no zoom. The middle is 128 m from the left and 66 m high.
+fn pixel_in(picture: BoundingBox, place: Vec2) -> (F64, F64) {
+  scale = scale_of(picture)
+  (
+    picture.width / 2.0 + F64(place.x - 128) * scale,
+    picture.height / 2.0 - F64(place.y - 66) * scale,
+  )
+}
+
+fn holds(outer: BoundingBox, inner: BoundingBox) -> Bool {
+  outer.x - 0.5 <= inner.x
+    and outer.y - 0.5 <= inner.y
+    and inner.x + inner.width <= outer.x + outer.width + 0.5
+    and inner.y + inner.height <= outer.y + outer.height + 0.5
+}
+
+// The notebook is whole and in the window, and is at least `room` pixels from the lamp.
+fn expect_lamp_seen(tab: BrowserTab, x: F64, y: F64, room: F64) {
+  notebook = tab.bounding_box(css(".notebook"))
+  lamp = BoundingBox { x: x - room, y: y - room, width: room * 2.0, height: room * 2.0 }
+  expect not notebook.overlaps(lamp)
+  expect holds(tab.bounding_box(css("body")), notebook)
+  expect not tab.overflows_horizontally(css(".notebook"))
+
+  section = tab.bounding_box(css(".notebook svg"))
+  lines = tab.bounding_boxes(css(".notebook :is(h2, p)"))
+  expect holds(notebook, section) and section.width >= 50.0 and section.height >= 50.0
+  expect lines.size >= 4
+  for line in lines { expect holds(notebook, line) and line.height >= 10.0 }
+}
+
+// Touches or points at a place, with no zoom.
+fn expect_cave_seen(tab: BrowserTab, has_touch: Bool, place: Vec2) {
+  picture = tab.bounding_box(css("canvas"))
+  (x, y) = pixel_in(picture, place)
+  if has_touch {
+    tab.finger_down(css("canvas"), x, y)
+    tab.finger_up()
+  } else {
+    tab.point_at(css("canvas"), x, y)
+  }
+
+  wait(250ms)
+  expect tab.bounding_box(css("canvas")) == picture
+  expect_lamp_seen(tab, x, y, 10.0 * scale_of(picture))
+  if tab.count(css(".history")) == 0 { return }
+
+  // This has the trees above the slice, and the valley beside it.
+  ((left, top), (right, bottom)) =
+    (pixel_in(picture, vec2(-8, 120)), pixel_in(picture, vec2(264, -14)))
+  slice = BoundingBox { x: left, y: top, width: right - left, height: bottom - top - 0.01 }
+  expect not tab.bounding_box(css(".notebook")).overlaps(slice)
+}
+
+test "on a phone the notebook leaves the lamp in sight, and with the chart open the whole slice"
+    with test_tabs {
+  set_time_limit(15m)
+  has_touch = each(true, false)
+  tab = open_finished_cave(has_touch)
+  expect tab.texts(css(".totals dd"))[..3] == ["100,000", "1,931 m", "12,840 m³"]
+  tab.click("History")
+  for (width, height) in [(667, 375), (844, 390), (375, 553), (360, 640), (1024, 600)] {
+    resize(tab, width, height)
+    expect_cave_seen(tab, has_touch, top_tube)
+    expect tab.count(css(".notebook p")) == 6
+  }
+
+  tab.click("History")
+  for (width, height) in [(844, 390), (667, 375)] {
+    resize(tab, width, height)
+    for place in [top_tube, vec2(28.1, 12.9)] { expect_cave_seen(tab, has_touch, place) }
+  }
+}
