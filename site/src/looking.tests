@@ -23,6 +23,19 @@ pub fn open_finished_cave(has_touch: Bool) -> BrowserTab {
   tab
 }
 
+// The smallest windows that have to work, those on each side of where the styles change, and some
+// common ones.
+pub fn windows() -> List<(Int, Int)> {
+  var sizes = List<(Int, Int)>()
+  for width in [320, 360, 390, 600, 601, 667, 700, 701, 844, 1000, 1001, 1280, 1920] {
+    for height in [375, 520, 521, 550, 640, 700, 701, 800, 1100] {
+      if height >= 550 or width >= 667 { sizes.push((width, height)) }
+    }
+  }
+
+  sizes
+}
+
 pub fn resize(tab: BrowserTab, width: Int, height: Int) {
   tab.resize(width, height)
   wait(250ms)

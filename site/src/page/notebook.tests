@@ -1,6 +1,8 @@
 import shading { Vec2, vec2 }
 import test_tabs { BoundingBox, BrowserTab, css, wait }
-import ../looking { open_finished_cave, resize }
+import ../looking { open_finished_cave, resize, windows }
+import ../playing { leave_alone }
+import ../world { World }
 
 const tube = Shape { radius: 2.0, slot_width: 0.0, slot_depth: 0.0 }
 const keyhole = Shape { radius: 1.0, slot_width: 0.8, slot_depth: 2.0 }
@@ -86,5 +88,75 @@ test "on a phone the notebook leaves the lamp in sight, and with the chart open 
   for (width, height) in [(844, 390), (667, 375)] {
     resize(tab, width, height)
     for place in [top_tube, vec2(28.1, 12.9)] { expect_cave_seen(tab, has_touch, place) }
+  }
+}
+
+// A keyhole with stalactites has the most words. This one is near the middle of the slice, so a
+// zoomed view can put it anywhere.
+fn wordiest_place() -> Vec2 {
+  var world = World.new(3)
+  leave_alone(edit world, 100_000)
+  world.cave.network.junctions.sorted_by(at => (at - vec2(110, 60)).length()).first_where(at => {
+    [F32(-0.5), 0, 0.5].all(nudge => {
+      Survey.near(at + nudge, world.cave, world.logbook) is some(survey)
+        and survey.kind == :keyhole
+        and survey.stalactites() is not none
+    })
+  }) else panic("there's no such keyhole")
+}
+
+// At the most zoom, drags a place to the middle, the corners and the sides of the picture, with the
+// lamp on it.
+fn expect_lamp_seen_zoomed(tab: BrowserTab, place: Vec2) {
+  picture = tab.bounding_box(css("canvas"))
+  (middle_x, middle_y) = (picture.width / 2.0, picture.height / 2.0)
+  (x, y) = pixel_in(picture, place)
+  tab.point_at(css("canvas"), middle_x, middle_y)
+  for _ in 0..12 { tab.scroll_by(css("canvas"), 0.0, -300.0) }
+  tab.pointer_down()
+  tab.point_at(css("canvas"), middle_x + (middle_x - x) * 8.0, middle_y + (middle_y - y) * 8.0)
+  tab.pointer_up()
+  tab.point_at(css("canvas"), middle_x, middle_y)
+  tab.pointer_down()
+  for across in [0.02, 0.5, 0.7, 0.98] {
+    for down in [0.02, 0.3, 0.5, 0.98] {
+      (lamp_x, lamp_y) = (picture.width * across, picture.height * down)
+      tab.point_at(css("canvas"), lamp_x, lamp_y)
+      wait(250ms)
+      expect tab.texts(css(".notebook h2")) == ["Keyhole"]
+
+      // That's the radius of the largest tube.
+      expect_lamp_seen(tab, lamp_x, lamp_y, 2.2 * 8.0 * scale_of(picture))
+    }
+  }
+
+  tab.pointer_up()
+  tab.press_in(css("canvas"), "0")
+}
+
+test "in any window and at any zoom, the notebook is whole and hides neither the lamp nor the chart"
+    with test_tabs {
+  set_time_limit(20m)
+  has_touch = each(true, false)
+  (tab, wordiest) = (open_finished_cave(has_touch), wordiest_place())
+  for is_chart_open in [true, false] {
+    tab.click("History")
+    for (width, height) in windows() {
+      resize(tab, width, height)
+      for place in [top_tube, wordiest] { expect_cave_seen(tab, has_touch, place) }
+      if not is_chart_open { continue }
+      notebook = tab.bounding_box(css(".notebook"))
+      expect tab.bounding_box(css(".plot")).height >= 30.0
+      for part in tab.bounding_boxes(css(".when, .plot, .bars, footer, .zoom")) {
+        expect not notebook.overlaps(part)
+      }
+    }
+
+    for (width, height) in [
+      (320, 550), (390, 800), (667, 375), (844, 390), (701, 521), (1280, 760),
+    ] {
+      resize(tab, width, height)
+      expect_lamp_seen_zoomed(tab, wordiest)
+    }
   }
 }
