@@ -54,13 +54,13 @@ footer {
 }
 @keyframes beckon { to { transform: translateY(0.45rem); } }
 
-.notebook {
-  position: fixed; inset: 0.9rem 0.9rem auto auto; width: 25rem; padding: 0.6rem; pointer-events: none;
-  display: flex; gap: 0.8rem; border-radius: 0.6rem; background: #16110ee0; box-shadow: 0 2px 16px #0006;
-}
-.notebook svg { flex: none; width: 8.5rem; height: 8.5rem; border-radius: 0.3rem; background: #382c22; }
-.notebook h2 { margin: 0; font-size: 1.3rem; font-weight: 500; }
-.notebook p { margin: 0 0 0.3rem; font-size: 0.88rem; line-height: 1.3; color: #c4b8ad; }
+/* The notebook is sized by its type, and page/berth.stet says where it goes. */
+.berth { position: fixed; right: 0; box-sizing: border-box; width: 26.8rem; padding: 0.9rem; font-size: 0.88rem; pointer-events: none; }
+.berth.left { left: 0; }
+.notebook { display: flex; gap: 0.9em; padding: 0.7em; border-radius: 0.6rem; background: #16110ee0; box-shadow: 0 2px 16px #0006; }
+.notebook svg { flex: none; width: 9.66em; height: 9.66em; border-radius: 0.3rem; background: #382c22; }
+.notebook h2 { margin: 0 0.5em 0 0; font-size: 1.48em; font-weight: 500; }
+.notebook p { margin: 0 0 0.35em; font-size: 1em; line-height: 1.3; color: #c4b8ad; }
 .notebook .size { color: #f0c584; }
 .notebook .date { margin: 0; font-style: italic; color: #e9d6b4; }
 .notebook .dripstone { margin: 0; color: #fff3de; }
@@ -81,11 +81,16 @@ main:has(.history) > header p { font-size: 0.85rem; }
 main:has(.history) h1 { position: absolute; opacity: 0; }
 .controls [aria-expanded="true"] { color: #62dcc0; border-color: currentColor; }
 
+/* The strip's height is fixed, so the picture stays still when the notebook docks in it. */
+.strip:has(.history) {
+  --plot-height: clamp(4.5rem, min(20vh, 30vw), 15rem);
+  display: flex; height: calc(var(--plot-height) + 3.7rem); box-sizing: content-box; border-top: 1px solid #fff2; background: #14110f;
+}
 .history {
-  display: grid; gap: 0 0.5rem; padding: 0.3rem 1.4rem 0; border-top: 1px solid #fff2; background: #14110f;
+  flex: 1; min-width: 0; min-height: 0; display: grid; gap: 0 0.5rem; padding: 0.3rem 1.4rem 0;
   grid-template:
     "when    when  title title" 2.1rem
-    "heights plot  plot  bars " clamp(4.5rem, min(20vh, 30vw), 15rem)
+    "heights plot  plot  bars " minmax(0, 1fr)
     ".       years years .    " 1.3rem / 2.3rem minmax(0, 1fr) 12rem 17%;
   font-size: 0.75rem; font-variant-numeric: tabular-nums; color: #b3a79f;
 }
@@ -121,6 +126,7 @@ main:has(.history) h1 { position: absolute; opacity: 0; }
 @media (max-width: 1000px) {
   main:has(.notebook) header { opacity: 0; }
 }
+main:has(.berth.left) header { opacity: 0; }
 
 /* The controls take two rows here. */
 @media (max-width: 820px) {
@@ -141,39 +147,74 @@ main:has(.history) h1 { position: absolute; opacity: 0; }
   .when { font-size: 0.8rem; }
   .zoom { display: none; }
   .labels > span { font-size: 0.65rem; }
-  .notebook { inset: 0.4rem 0.4rem auto auto; width: min(21rem, 100vw - 0.8rem); }
-  .notebook svg { width: 6rem; height: 6rem; }
-  .notebook h2 { font-size: 1rem; }
-  .notebook p { font-size: 0.75rem; }
-
-  /* With the chart open, the notebook has to fit above the cave or beside it. */
-  main:has(.history) .notebook { width: 18rem; padding: 0.3rem; gap: 0.5rem; }
-  main:has(.history) .notebook svg { width: 4.5rem; height: 4.5rem; }
-  main:has(.history) .notebook :is(h2, .size) { display: inline; margin-inline-end: 0.5rem; line-height: 1; }
-  main:has(.history) .notebook p { margin-block: 0; font-size: 0.7rem; }
 }
 @media (max-height: 520px) {
   .key { display: none; }
-  .history { padding-top: 0; grid-template-rows: 2rem 20vh 1rem; }
+  .strip:has(.history) { height: calc(20vh + 3rem); }
+  .history { padding-top: 0; grid-template-rows: 2rem minmax(0, 1fr) 1rem; }
   .totals dt, .totals dd { display: inline; margin-inline-end: 0.3rem; }
+}
+/* On a phone that's held sideways, a second row of controls would lie over the lowest level. */
+@media (max-height: 520px) and (min-width: 661px) and (max-width: 820px) {
+  .controls svg { display: none; }
+  .controls button { padding-inline: 0.55rem; }
 }
 @media (max-width: 700px) {
   .level { translate: -55% -50%; }
   .handle { translate: -65% 0; }
-  main:has(.history) .notebook { width: calc(100vw - 0.8rem); }
 
   /* The bars' title needs a row to itself here. */
+  .strip:has(.history) { height: calc(var(--plot-height) + 4.65rem); }
   .history {
     grid-template:
       "when    when  when " 2.1rem
       "title   title title" auto
-      "heights plot  bars " clamp(4.5rem, min(20vh, 30vw), 15rem)
+      "heights plot  bars " minmax(0, 1fr)
       ".       years .    " 1.3rem / 2rem minmax(0, 1fr) 15%;
   }
 }
 
-/* The narrowest phones only have room for the notebook's six lines if none of them wraps. */
 @media (max-width: 350px) {
-  main:has(.history) .notebook svg { width: 3.6rem; height: 3.6rem; }
   main:has(.history) .totals { column-gap: 0.4rem; }
+}
+
+/* In a small window, the notebook has to fit to one side of the lamp, or beneath it. */
+@media (max-width: 700px), (max-height: 520px), (max-width: 1000px) and (max-height: 700px) {
+  .berth.corner { width: min(21.8rem, 100vw); padding: 0.4rem; font-size: 0.75rem; }
+  .corner svg { width: 6em; height: 6em; }
+  .corner :is(h2, .size) { display: inline-block; line-height: 1; }
+  .corner p { margin-block: 0; }
+}
+@media (max-height: 520px) {
+  .berth.corner { max-width: calc(50vw - 12.5vh - 2px); }
+}
+
+/* With the chart open, it's smaller still. */
+.berth:not(.corner) { width: min(33em, 100vw); padding: 0.4rem; font-size: clamp(0.7rem, min(1.7vh, 1.4vw), 0.88rem); }
+.berth:not(.corner) svg { width: 6.4em; height: 6.4em; }
+.berth:not(.corner) :is(h2, .size) { display: inline-block; line-height: 1; }
+.berth:not(.corner) p { margin-block: 0; line-height: 1.2; }
+.beside .notebook { flex-wrap: wrap; }
+.berth.beside svg { width: 8em; height: 8em; }
+.beside .notebook > div { flex: 1 1 15em; }
+.berth.docked { position: static; width: 29em; flex: none; align-self: center; padding: 0; }
+.docked .notebook { gap: 0.6em; padding: 0.3em 0.7em; background: none; box-shadow: none; }
+.history:has(+ .docked) {
+  grid-template:
+    "when    when  when " 2.1rem
+    "title   title title" auto
+    "heights plot  bars " minmax(0, 1fr)
+    ".       years .    " 1.1rem / 2.3rem minmax(0, 1fr) 15%;
+  padding-inline-end: 0.5rem;
+}
+
+/* A narrow window has no room for them side by side, so the notebook goes over a flatter chart. */
+@media (max-width: 660px) {
+  .strip:has(.docked) { flex-direction: column-reverse; }
+  .berth.docked { width: 100%; font-size: 0.66rem; }
+  .berth.docked svg { width: 5em; height: 5em; }
+  .berth.docked p { line-height: 1.15; }
+  .docked .notebook { padding-block-end: 0; }
+  .history:has(+ .docked) { padding-top: 0; grid-template-rows: 1.9rem 0 minmax(0, 1fr) 1rem; grid-template-columns: 2rem minmax(0, 1fr) 15%; }
+  .history:has(+ .docked) :is(.longest, .heights span:not(:nth-child(4n + 1))) { display: none; }
 }

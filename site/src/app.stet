@@ -77,8 +77,10 @@ view Page() {
 view Overlay() {
   <Labels/>
   <Heading/>
-  if session.survey is some(survey) { <Notebook survey={survey}/> }
   <ZoomButtons/>
-  if session.is_chart_open { <Chart/> }
+  <div class="strip">
+    if session.is_chart_open { <Chart/> }
+    if session.survey is some(survey) { <Notebook survey={survey}/> }
+  </div>
   <footer><Totals/><Controls/></footer>
 }

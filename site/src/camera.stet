@@ -9,6 +9,9 @@ pub const most_zoom = 8.0
 // window's runs down, so a view's height is negative.
 const whole_slice = Camera2d { top_left: vec2(-8, 146), size: vec2(272, -160) }
 
+// This is beyond the levels' names, and above any rock's ground.
+const far_corner = vec2(272, 120)
+
 // `window` is in CSS pixels.
 pub data Camera { window: Vec2 = vec2(272, 160), zoom: Zoom = Zoom.new() }
 
@@ -34,6 +37,12 @@ pub fn Camera.view(self) -> Camera2d {
 pub fn Camera.pixel_of(self, place: Vec2) -> Vec2 {
   view = @view()
   (place - view.top_left) / view.size * @window
+}
+
+// With no zoom, how many pixels there are to the right of the slice, and above it.
+pub fn Camera.margins(self) -> Vec2 {
+  corner = Camera { window: @window }.pixel_of(far_corner)
+  vec2(@window.x - corner.x, corner.y)
 }
 
 pub fn Camera.follow(edit self, motion: Motion) {

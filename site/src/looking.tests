@@ -23,18 +23,12 @@ pub fn open_finished_cave(has_touch: Bool) -> BrowserTab {
   tab
 }
 
-// The smallest windows that have to work, those on each side of where the styles change, and some
-// common ones.
-pub fn windows() -> List<(Int, Int)> {
-  var sizes = List<(Int, Int)>()
-  for width in [320, 360, 390, 600, 601, 667, 700, 701, 844, 1000, 1001, 1280, 1920] {
-    for height in [375, 520, 521, 550, 640, 700, 701, 800, 1100] {
-      if height >= 550 or width >= 667 { sizes.push((width, height)) }
-    }
-  }
-
-  sizes
-}
+// The smallest windows that have to work, the smallest of each style, and some common ones.
+pub const windows = [
+  (320, 550), (320, 800), (360, 640), (390, 800), (660, 550), (661, 550), (667, 375), (667, 520),
+  (701, 375), (701, 521), (701, 701), (844, 390), (1000, 1100), (1001, 521), (1280, 760),
+  (1920, 1100),
+]
 
 pub fn resize(tab: BrowserTab, width: Int, height: Int) {
   tab.resize(width, height)

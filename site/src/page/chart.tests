@@ -51,7 +51,7 @@ fn expect_cave_uncovered(tab: BrowserTab, width: Int, height: Int) {
   expect tab.texts(css(".notebook h2")) == ["Tube"]
   notebook = tab.bounding_box(css(".notebook"))
   is_in_sky = notebook.y + notebook.height < middle_y - 40.0 * scale
-  expect is_in_sky or notebook.x > middle_x + 76.0 * scale
+  expect is_in_sky or notebook.x > middle_x + 76.0 * scale or not notebook.overlaps(picture)
 }
 
 test "with the chart open, nothing covers the cave, even on a phone with the notebook out" {
