@@ -1,5 +1,5 @@
 import test_tabs { BrowserTab, css, wait }
-import ../looking { open_finished_cave, resize }
+import ../looking { open_finished_cave, open_world, resize, windows }
 
 with test_tabs
 
@@ -24,4 +24,32 @@ test "with the chart open, the ground's hint keeps off the caption and the key" 
   tab.click("History")
   wait(250ms)
   expect tab.is_visible(ground_hint)
+}
+
+test "in any window, and wherever the view is moved, no hint overlaps the heading" {
+  set_time_limit(15m)
+  tab = open_world(has_touch: each(true, false))
+  wait(60s)
+  tab.click("Pause")
+  for _ in 0..2 {
+    tab.click("History")
+    for (width, height) in windows {
+      resize(tab, width, height)
+      expect_heading_clear(tab)
+    }
+  }
+
+  // Zoomed in, each hint passes under the heading on its way out of the picture.
+  resize(tab, 1280, 760)
+  expect tab.count(css(".hint")) == 3
+  tab.focus(css("canvas"))
+  for (key, times) in [("+", 4), ("up", 8), ("down", 24), ("right", 12), ("up", 12), ("0", 1)] {
+    for _ in 0..times {
+      tab.press(key)
+      wait(250ms)
+      expect_heading_clear(tab)
+    }
+  }
+
+  expect tab.count(css(".hint")) == 3
 }
