@@ -17,6 +17,7 @@ header, footer, .labels, [role="alert"] { position: fixed; pointer-events: none;
 
 header { inset: 0.9rem 1.4rem auto;  }
 header.backed { width: fit-content; border-radius: 0.1rem; background: #16110ee0; box-shadow: 0 0 0 0.4rem #16110ee0; }
+header > * { width: fit-content; }
 h1 { margin: 0; font-size: 1.7rem; font-weight: 500; letter-spacing: 0.01em; }
 header p { margin: 0.15rem 0 0; font-size: 1.05rem; color: #e4dfdc; }
 
@@ -48,6 +49,7 @@ footer {
   translate: -50% -50%; display: flex; align-items: center; gap: 0.3rem;
   padding: 0.2rem 0.7rem 0.2rem 0.5rem; border-radius: 1rem; color: #cfe9f5; background: #0d2233c0;
 }
+.hint.crowded { visibility: hidden; }
 .handle.urgent { background: #17527a; }
 @media (prefers-reduced-motion: no-preference) {
   .handle.urgent { animation: beckon 0.8s ease-in-out infinite alternate; }

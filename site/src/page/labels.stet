@@ -1,10 +1,12 @@
 // Words that are pinned to places in the picture.
 import icons { Icon }
+import page { Rect }
 import shading { Vec2, vec2 }
 import ../cave { lowest_river }
 import ../land/strata { cliff_x }
 import ../land/terraces
 import ../session
+import ./gauge { Gauge }
 
 pub view Labels() {
   <div class="labels">
@@ -24,29 +26,49 @@ view LevelNames() {
   }
 }
 
+// A zoomed view gives the whole heading a backing.
+const heading_parts = ["h1", "header p", ".key", "header.backed"]
+
 // Each of these goes away when there's no more use for it.
 view Hints() {
+  var heading = List<Rect?>.filled(heading_parts.size, none)
+
   live river = F32(session.report.river)
 
+  for k, part in heading_parts key k { <Gauge selector={part} rect={edit @heading[k]}/> }
   if session.report.river > lowest_river and not session.is_looking_back {
-    <Pin
+    <Hint
+      name="handle"
       at={vec2(cliff_x(@river) + 19, @river - 9)}
-      class="hint handle"
-      class.urgent={session.report.chapter == :ripe}
+      heading={@heading}
+      is_urgent={session.report.chapter == :ripe}
     >
       <Icon name={icons.chevrons_down}/>"Drag the river down"
-    </Pin>
+    </Hint>
   }
   if not session.has_tapped_ground and not session.is_looking_back {
-    <Pin at={vec2(138, 119)} class="hint">
+    <Hint name="ground" at={vec2(138, 119)} heading={@heading}>
       <Icon name={icons.mouse_pointer_click}/>"Click the ground for a sinkhole"
-    </Pin>
+    </Hint>
   }
   if session.report.levels.size > 1 and not session.has_surveyed {
-    <Pin at={vec2(115, 23)} class="hint">
+    <Hint name="lamp" at={vec2(115, 23)} heading={@heading}>
       <Icon name={icons.flashlight}/>"Point the lamp into a passage, and scroll to zoom"
-    </Pin>
+    </Hint>
   }
+}
+
+// It's hidden while it would overlap any part of the heading.
+view Hint(name: Literal, at: Vec2, heading: [Rect?], is_urgent: Bool = false, children: view()) {
+  var box: Rect? = none
+
+  live has_room =
+    @box is some(own) and not heading.any(part => part is some(words) and words.overlaps(own))
+
+  <Gauge selector=".hint.{name}" rect={edit @box}/>
+  <Pin at={at} class="hint {name}" class.urgent={is_urgent} class.crowded={not @has_room}>
+    children()
+  </Pin>
 }
 
 view Pin(at: Vec2, children: view(), ...span) {

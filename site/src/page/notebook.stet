@@ -1,29 +1,26 @@
 // A page from the caver's notebook: the passage at the lamp, seen end on.
-import page
+import page { Rect }
 import ../dripstone { stalagmite_share, thickness }
 import ../land/shape { Shape }
 import ../session
 import ../survey { Survey }
 import ./area { Area, pixels }
 import ./berth { Berth, around_lamp, dodge }
+import ./gauge { Gauge }
 
 pub view Notebook(survey: Survey) {
-  var size = Area {}
+  var box: Rect? = none
 
   live camera = session.camera
   live berth = Berth.new(@camera, session.is_chart_open)
+  live size = Area { width: pixels(@box?.width else 0.0), height: pixels(@box?.height else 0.0) }
   live home = Area { ..@size, x: pixels(F64(@camera.window.x)) - @size.width }
 
   // While the whole slice is in view over the chart, the lamp is in that, and the berth is outside.
   live is_clear = @berth == :docked or (@berth != :corner and @camera.zoom.scale == 1.0)
   live place = if @is_clear { @home } else { dodge(@home, around_lamp(@camera, session.lamp)) }
 
-  task measure {
-    await page.watch_rect(".berth", found => if found is some(rect) {
-      @size = Area { width: pixels(rect.width), height: pixels(rect.height) }
-    })
-  }
-
+  <Gauge selector=".berth" rect={edit @box}/>
   <div
     class="berth {@berth.name}"
     class.left={@place.x < @home.x}
