@@ -1,7 +1,8 @@
 import shading { vec2 }
 import test_tabs { BrowserTab, css, role, wait }
 import ../looking {
-  click_at, color_at, drag, draw, open_chart, open_world, point_at, point_at_chart, wateriness,
+  click_at, color_at, drag, draw, open_chart, open_world, point_at, point_at_chart, resize,
+  wateriness,
 }
 import ../world { World }
 
@@ -282,4 +283,41 @@ test "a moment keeps its own sinkholes, and New rock returns to the present with
   press(tab, "home")
   press(tab, "right")
   expect tab.is_visible("Looking back at year 0")
+}
+
+// Drags the river down by so many pixels, at five to the meter, at the end of each wait but the
+// last. Then it pauses, and opens the chart.
+fn open_staircase(drops: Int, drop_pixels: F64, between: Duration) -> BrowserTab {
+  tab = open_world(has_touch: true)
+  tab.resize(1360, 800)
+  for _ in 0..drops {
+    wait(between)
+    tab.finger_down(css("canvas"), 1200.0, 400.0)
+    tab.finger_move(css("canvas"), 1200.0, 400.0 + drop_pixels)
+    tab.finger_up()
+  }
+
+  wait(between)
+  tab.click("Pause")
+  tab.click("History")
+  tab
+}
+
+fn expect_labels_apart(tab: BrowserTab, levels: Int) {
+  (words, boxes) = (tab.texts(css(".mark")), tab.bounding_boxes(css(".mark")))
+  expect words.size == levels and boxes.size == levels
+  for k, box in boxes {
+    expect words[k] == "{k + 1}" or words[k].starts_with("Level {k + 1} ")
+    expect not boxes[..k].any(other => other.overlaps(box))
+  }
+}
+
+test "on a phone, the labels of seven levels can all be read" {
+  set_time_limit(15m)
+  tab = open_staircase(6, 55.0, 30s)
+  resize(tab, 390, 800)
+  expect totals(tab)[0] == "126,000"
+  expect_labels_apart(tab, 7)
+  resize(tab, 1280, 760)
+  expect tab.texts(css(".mark small")).size == 7
 }
