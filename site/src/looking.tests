@@ -1,7 +1,7 @@
 // Helpers for the tests that look at the picture. The window shows the whole slice, at two pixels
 // to the meter, so where a place should be drawn is worked out here and not by the page's camera.
 import shading { Vec2, vec2 }
-import test_tabs { BrowserTab, TestColor, css, open_blank_tab, wait }
+import test_tabs { BoundingBox, BrowserTab, TestColor, css, open_blank_tab, wait }
 
 // The GPU is drawn in software, so frames are few and only those that are looked at are drawn.
 pub fn open_world(has_touch: Bool = false) -> BrowserTab {
@@ -33,6 +33,25 @@ pub const windows = [
 pub fn resize(tab: BrowserTab, width: Int, height: Int) {
   tab.resize(width, height)
   wait(250ms)
+}
+
+// How many pixels there are to a meter, with no zoom. The whole view is 272 m by 160 m.
+pub fn scale_of(picture: BoundingBox) -> F64 { min(picture.width / 272.0, picture.height / 160.0) }
+
+// Where a place is drawn with no zoom. The middle is 128 m from the left and 66 m high.
+pub fn pixel_in(picture: BoundingBox, place: Vec2) -> (F64, F64) {
+  scale = scale_of(picture)
+  (
+    picture.width / 2.0 + F64(place.x - 128) * scale,
+    picture.height / 2.0 - F64(place.y - 66) * scale,
+  )
+}
+
+pub fn holds(outer: BoundingBox, inner: BoundingBox) -> Bool {
+  outer.x - 0.5 <= inner.x
+    and outer.y - 0.5 <= inner.y
+    and inner.x + inner.width <= outer.x + outer.width + 0.5
+    and inner.y + inner.height <= outer.y + outer.height + 0.5
 }
 
 pub fn open_chart() -> BrowserTab {

@@ -1,8 +1,8 @@
 import shading { vec2 }
 import test_tabs { BrowserTab, css, role, wait }
 import ../looking {
-  click_at, color_at, drag, draw, open_chart, open_world, point_at, point_at_chart, resize,
-  wateriness,
+  click_at, color_at, drag, draw, holds, open_chart, open_finished_cave, open_world, pixel_in,
+  point_at, point_at_chart, resize, wateriness, windows,
 }
 import ../world { World }
 
@@ -306,7 +306,10 @@ fn open_staircase(drops: Int, drop_pixels: F64, between: Duration) -> BrowserTab
 fn expect_labels_apart(tab: BrowserTab, levels: Int) {
   (words, boxes) = (tab.texts(css(".mark")), tab.bounding_boxes(css(".mark")))
   expect words.size == levels and boxes.size == levels
+  chart = tab.bounding_box(css(".history"))
+  others = tab.bounding_boxes(css(".heights span, .years span, .bars, .longest"))
   for k, box in boxes {
+    expect holds(chart, box) and not others.any(other => other.overlaps(box))
     expect words[k] == "{k + 1}" or words[k].starts_with("Level {k + 1} ")
     expect not boxes[..k].any(other => other.overlaps(box))
   }
@@ -320,4 +323,30 @@ test "on a phone, the labels of seven levels can all be read" {
   expect_labels_apart(tab, 7)
   resize(tab, 1280, 760)
   expect tab.texts(css(".mark small")).size == 7
+}
+
+test "in any window, with the notebook out or not, the labels of nine levels can all be read" {
+  set_time_limit(20m)
+  tab = open_staircase(8, 41.0, 45s)
+  for (width, height) in windows {
+    resize(tab, width, height)
+    for (place, notebooks) in [(vec2(172, 75.4), 1), (vec2(100, 140), 0)] {
+      (x, y) = pixel_in(tab.bounding_box(css("canvas")), place)
+      tab.finger_down(css("canvas"), x, y)
+      tab.finger_up()
+      wait(250ms)
+      expect tab.count(css(".notebook")) == notebooks
+      expect_labels_apart(tab, 9)
+    }
+  }
+}
+
+test "a cave that's left alone has its four names and years in full on a phone" {
+  set_time_limit(15m)
+  tab = open_finished_cave(has_touch: true)
+  tab.click("History")
+  resize(tab, 390, 800)
+  expect_labels_apart(tab, 4)
+  expect tab.texts(css(".mark"))
+    == ["Level 1 10,650", "Level 2 33,400", "Level 3 56,200", "Level 4 79,750"]
 }

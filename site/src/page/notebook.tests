@@ -1,6 +1,6 @@
 import shading { Vec2, vec2 }
 import test_tabs { BoundingBox, BrowserTab, css, wait }
-import ../looking { open_finished_cave, resize, windows }
+import ../looking { holds, open_finished_cave, pixel_in, resize, scale_of, windows }
 import ../playing { leave_alone }
 import ../world { World }
 
@@ -13,25 +13,6 @@ expect walls_at(0.0, keyhole) == (-2.0, 2.0) and walls_at(1.0, keyhole) == (-1.0
 expect walls_at(0.0, canyon) == (-1.5, 1.5) and walls_at(0.3, canyon) == (-1.375, 1.5)
 
 const top_tube = vec2(172, 75.4)
-
-// How many pixels there are to a meter, with no zoom. The whole view is 272 m by 160 m.
-fn scale_of(picture: BoundingBox) -> F64 { min(picture.width / 272.0, picture.height / 160.0) }
-
-// Where a place is drawn with no zoom. The middle is 128 m from the left and 66 m high.
-fn pixel_in(picture: BoundingBox, place: Vec2) -> (F64, F64) {
-  scale = scale_of(picture)
-  (
-    picture.width / 2.0 + F64(place.x - 128) * scale,
-    picture.height / 2.0 - F64(place.y - 66) * scale,
-  )
-}
-
-fn holds(outer: BoundingBox, inner: BoundingBox) -> Bool {
-  outer.x - 0.5 <= inner.x
-    and outer.y - 0.5 <= inner.y
-    and inner.x + inner.width <= outer.x + outer.width + 0.5
-    and inner.y + inner.height <= outer.y + outer.height + 0.5
-}
 
 // The notebook is whole and in the window, and leaves `room` pixels of picture around the lamp.
 fn expect_lamp_seen(tab: BrowserTab, x: F64, y: F64, room: F64) {
