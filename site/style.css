@@ -112,10 +112,11 @@ main:has(.history) h1 { position: absolute; opacity: 0; }
 .squeezed { fill: #ffffff0d; }
 .river { stroke: #4aa8f0; stroke-width: 2; }
 .picked { stroke: #62dcc0; stroke-width: 2; }
-.mark { translate: -50% 0; padding-top: 0.4rem; text-align: center; color: #e9d6b4; }
+.digit { visibility: hidden; }
+.dot { translate: -50% -50%; width: 8px; height: 8px; border-radius: 50%; background: #e9d6b4; }
+.mark { text-shadow: 0 0 2px #0b0a10, 0 0 2px #0b0a10; text-align: center; color: #e9d6b4; }
 .mark small { display: block; color: #b3a79f; }
 .mark.low small { display: inline; }
-.mark::before { content: ""; position: absolute; inset: -4px calc(50% - 4px) auto; height: 8px; border-radius: 50%; background: #e9d6b4; }
 .bars { grid-area: bars; }
 .bars rect { fill: #e9b468; }
 .longest { grid-area: title; place-self: end; padding-bottom: 0.15rem; text-align: end; line-height: 1.2; }

@@ -1,5 +1,11 @@
-// A box on the page, in whole CSS pixels from a top left corner.
+// Boxes on the page, in whole CSS pixels from a top left corner.
+import page { Rect }
+
 pub data Area { x: Int = 0, y: Int = 0, width: Int = 0, height: Int = 0 }
+
+pub fn Area.size_of(rect: Rect) -> Area {
+  Area { width: pixels(rect.width), height: pixels(rect.height) }
+}
 
 pub fn Area.right(self) -> Int { @x + @width }
 

@@ -251,6 +251,10 @@ test "whatever is done in the past, the cave goes on from the middle of a drop a
   expect tab.attribute(css(".river"), "d") == line
   wait(5s)
   expect readings(tab) == expected and (river_height(tab) - 58.0).abs() < 0.5
+
+  // The hint only has room here with the chart closed.
+  tab.click("History")
+  wait(250ms)
   expect tab.is_checked("Let it cut down") and tab.is_visible("Click the ground for a sinkhole")
 }
 
@@ -323,6 +327,16 @@ test "on a phone, the labels of seven levels can all be read" {
   expect_labels_apart(tab, 7)
   resize(tab, 1280, 760)
   expect tab.texts(css(".mark small")).size == 7
+
+  // Whatever becomes of the labels, each dot stays at its year and its height.
+  years = tab.texts(css(".mark small"))
+    .map(year => year.replace(",", "").to_float() else panic("not a year"))
+  resize(tab, 390, 800)
+  plot = tab.bounding_box(css(".plot"))
+  for k, dot in tab.bounding_boxes(css(".dot")) {
+    expect (dot.x + 4.0 - plot.x - plot.width * years[k] / 126_000.0).abs() < 1.0
+    expect (dot.y + 4.0 - plot.y - plot.height * (32.0 + 11.0 * F64(k)) / 124.0).abs() < 1.0
+  }
 }
 
 test "in any window, with the notebook out or not, the labels of nine levels can all be read" {

@@ -13,7 +13,7 @@ pub view Notebook(survey: Survey) {
 
   live camera = session.camera
   live berth = Berth.new(@camera, session.is_chart_open)
-  live size = Area { width: pixels(@box?.width else 0.0), height: pixels(@box?.height else 0.0) }
+  live size = @box.map(Area.size_of) else Area {}
   live home = Area { ..@size, x: pixels(F64(@camera.window.x)) - @size.width }
 
   // While the whole slice is in view over the chart, the lamp is in that, and the berth is outside.
