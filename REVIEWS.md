@@ -1,4 +1,5 @@
 # Reviews
+The four bugs below have been mended, along with the caption's advice. The owner's other questions are answered by README.md's limits.
 
 ## 2027-01-09, after the stalactites
 Two bugs, both in the page's layout. None was found in the water, the rock, the history or the growth of stalactites. A place is meters from the left, and then meters high. Rock 3 is the first rock.
