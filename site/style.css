@@ -182,7 +182,7 @@ main:has(.berth.left) header { opacity: 0; }
 }
 
 /* In a small window, the notebook has to fit to one side of the lamp, or beneath it. */
-@media (max-width: 700px), (max-height: 520px), (max-width: 1000px) and (max-height: 700px) {
+@media (max-width: 700px), (max-height: 520px), (max-width: 1060px) and (max-height: 760px) {
   .berth.corner { width: min(21.8rem, 100vw); padding: 0.4rem; font-size: 0.75rem; }
   .corner svg { width: 6em; height: 6em; }
   .corner :is(h2, .size) { display: inline-block; line-height: 1; }

@@ -26,7 +26,7 @@ pub fn open_finished_cave(has_touch: Bool) -> BrowserTab {
 // The smallest windows that have to work, the smallest of each style, and some common ones.
 pub const windows = [
   (320, 550), (320, 800), (360, 640), (390, 800), (660, 550), (661, 550), (667, 375), (667, 520),
-  (701, 375), (701, 521), (701, 701), (844, 390), (1000, 1100), (1001, 521), (1280, 760),
+  (701, 375), (701, 521), (701, 761), (844, 390), (1000, 1100), (1061, 521), (1280, 760),
   (1920, 1100),
 ]
 
