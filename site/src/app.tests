@@ -1,5 +1,5 @@
 import shading { Camera2d, Vec2 }
-import test_tabs { css, open_tab, role, wait }
+import test_tabs { BrowserTab, css, open_tab, role, wait }
 import ./draw/bedrock { Spot }
 import ./draw/hollows
 import ./draw/stage { Sinkhole, Stage }
@@ -8,7 +8,7 @@ import ./draw/waterfalls
 import ./lamp { Lamp }
 import ./land/strata { Strata, depth_in_shale, in_lens }
 import ./looking {
-  best_near, brightness, click_at, color_at, drag, draw, greenness, open_world, point_at,
+  best_near, brightness, click_at, color_at, drag, draw, greenness, open_world, point_at, resize,
   wateriness,
 }
 import ./streams { Stream }
@@ -166,6 +166,14 @@ test "the water table stands high in tight rock, and falls once a route breaks t
   expect wateriness(color_at(tab, low)) > 0
 }
 
+// In the usual window for these tests, the caption leaves the hint no room.
+fn has_ground_hint(tab: BrowserTab) -> Bool {
+  resize(tab, 544, 600)
+  is_shown = tab.is_visible("Click the ground for a sinkhole")
+  resize(tab, 544, 320)
+  is_shown
+}
+
 test "a click on the ground opens a sinkhole that fills with rain, and another plugs it" {
   set_time_limit(5m)
   tab = open_world()
@@ -173,12 +181,12 @@ test "a click on the ground opens a sinkhole that fills with rain, and another p
   cave = twin_after(0.0).cave
   in_soil = cave.network.junctions[cave.junction_under(150)] + vec2(0, 3)
 
-  expect tab.is_visible("Click the ground for a sinkhole")
+  expect has_ground_hint(tab)
   click_at(tab, in_soil)
   wait(2s)
   draw(tab)
   expect wateriness(color_at(tab, in_soil)) > 40
-  expect not tab.is_visible("Click the ground for a sinkhole")
+  expect not has_ground_hint(tab)
 
   click_at(tab, in_soil)
   wait(2s)
