@@ -11,11 +11,13 @@ import ./looking {
   best_near, brightness, click_at, color_at, drag, draw, greenness, open_world, point_at, resize,
   wateriness,
 }
+import ./playing { run_for_seconds }
 import ./streams { Stream }
 
 with test_tabs
 
-// The same world as the page's, which says where to look.
+// The same world as the page's, which says where to look. It's run in one long frame, which only
+// gives the page's cave while the river is still.
 fn twin_after(seconds: F64) -> World {
   var twin = World.new(session.first_seed)
   twin.advance(seconds)
@@ -213,7 +215,7 @@ test "dragging the river down drains the tube, and leaves a terrace and a waterf
 
   var twin = twin_after(40.0)
   twin.obey(:drag_river(55.0))
-  for _ in 0..12 { twin.advance(0.25) }
+  run_for_seconds(edit twin, 3, :held, fps: 4)
   spring = waterfalls.of(twin).max_by(fall => fall.foot.x + fall.stream) else panic("no waterfall")
   expect spring.foot.y == 55 and best_near(tab, spring.foot + vec2(-0.3, 2), wateriness) > 30
   tube = joint_with_most(twin, k => twin.cave.channels.joints[k].shape.radius)
@@ -411,7 +413,7 @@ test "where a flooded tube's ragged edge strays over shale, the shale is drawn i
   wait(40s)
   var twin = twin_after(0.25)
   twin.obey(:drag_river(66.0))
-  for _ in 0..160 { twin.advance(0.25) }
+  run_for_seconds(edit twin, 40, :held, fps: 4)
   stray = furthest_stray(twin)
   expect stray.depth > 0.07
 

@@ -1,6 +1,5 @@
 import ./land/shape { units_per_cubic_meter }
-import ./playing { leave_alone }
-import ./world { World }
+import ./playing { left_alone }
 
 expect [0.0, 1.99, 2.0, 76.0, 77.99, 78.0].map(y => floor_of(band_at(y))) == [0, 0, 2, 76, 76, 78]
 expect [-0.01, -2.0, -2.01].map(y => floor_of(band_at(y))) == [-2, -2, -4]
@@ -13,8 +12,7 @@ test "every joint of every rock is in a band" (seed: u16) {
 
 test "the first rock's bars make four peaks, each just under a height where the river waited" {
   set_time_limit(3m)
-  var world = World.new(3)
-  leave_alone(edit world, 100_000)
+  var world = left_alone(3, 100_000, fps: 12)
   amounts = rock_removed(world.cave)
   peaks = List.filled_by(band_count, band => band).filter(band => {
     amounts[max(band - 5, 0)..min(band + 6, band_count)].max() == amounts[band]

@@ -1,7 +1,6 @@
 import random
-import shading { Vec2, vec2 }
-
-import ./playing { leave_alone, meddle, step, tap_ground, top_tube }
+import shading { vec2 }
+import ./playing { left_alone, meddle, run_to_year, step, survey_at, tap_first_sinkholes, top_tube }
 import ./snapshot { with_pool }
 import ./survey { Survey }
 import ./world { World }
@@ -52,8 +51,7 @@ test "however the cave is played with, stalactites grow while it's dry, and go w
 
 test "in a very old cave, the longest stalactite of each passage stops where it meets its stalagmite" {
   set_time_limit(3m)
-  var world = World.new(3)
-  leave_alone(edit world, 40_000)
+  var world = left_alone(3, 40_000, fps: 12)
 
   // Only the years pass here. The tallest passage fills in under 4,000 steps.
   var logbook = world.logbook
@@ -74,8 +72,7 @@ test "in a very old cave, the longest stalactite of each passage stops where it 
 
 test "water that rises dissolves nothing until it reaches the roof, and then it dissolves all" {
   set_time_limit(2m)
-  var world = World.new(3)
-  leave_alone(edit world, 40_000)
+  var world = left_alone(3, 40_000, fps: 12)
   k = world.logbook.stalactites.find(world.logbook.stalactites.max() else 0) else panic("no joints")
   expect after_step(100, world.cave, k, 0) == 101
 
@@ -90,75 +87,60 @@ test "water that rises dissolves nothing until it reaches the roof, and then it 
   expect after_step(100, world.cave, k, trickle + 1) == 0
 }
 
-fn survey_at(place: Vec2, world: World) -> Survey {
-  Survey.near(place, world.cave, world.logbook) else panic("there's no passage there")
-}
-
 fn is_flooded_and_bare(survey: Survey) -> Bool {
   survey.water_depth == survey.shape.height() and survey.longest_stalactite == 0
 }
 
-// Plugs the first two sinkholes, or opens them again.
-fn tap_both(edit world: World) {
-  for x in [25, 90] { tap_ground(edit world, F32(x)) }
-}
-
-// The river doesn't cut down by itself.
-fn hold_river(edit world: World, until_year: Int) {
-  while world.story.years < until_year { step(edit world) }
-}
-
 test "the older a level is, the longer its stalactites, and each year of the past has its own" {
   set_time_limit(3m)
-  var world = World.new(3)
-  leave_alone(edit world, 100_000)
-  expect top_tube(world).stalactites() == "Stalactites up to 1.3 m long"
+  var world = left_alone(3, 100_000, fps: 12)
+  expect survey_at(top_tube, world).stalactites() == "Stalactites up to 1.3 m long"
   expect survey_at(vec2(172, 55), world).stalactites() == "Stalactites up to 0.8 m long"
   expect survey_at(vec2(172, 33), world).stalactites() == "Stalactites up to 0.4 m long"
   expect is_flooded_and_bare(survey_at(vec2(172, 11), world))
 
-  expect is_flooded_and_bare(top_tube(world.in_year(20_000)))
-  drained = top_tube(world.in_year(36_000))
+  expect is_flooded_and_bare(survey_at(top_tube, world.in_year(20_000)))
+  drained = survey_at(top_tube, world.in_year(36_000))
   expect drained.abandoned_since is not none and drained.stalactites() is none
-  expect top_tube(world.in_year(50_000)).stalactites() == "Stalactites up to 0.3 m long"
+  expect survey_at(top_tube, world.in_year(50_000)).stalactites() == "Stalactites up to 0.3 m long"
   expect is_flooded_and_bare(survey_at(vec2(172, 55), world.in_year(50_000)))
-  expect top_tube(world.in_year(80_000)).stalactites() == "Stalactites up to 0.9 m long"
+  expect survey_at(top_tube, world.in_year(80_000)).stalactites() == "Stalactites up to 0.9 m long"
 }
 
 test "a tube that's abandoned under water has none until the river lets it drain" {
   set_time_limit(3m)
-  var world = World.new(3)
-  leave_alone(edit world, 20_000)
-  tap_both(edit world)
-  leave_alone(edit world, 40_000)
-  expect top_tube(world).abandoned_since == 20_050 and is_flooded_and_bare(top_tube(world))
+  var world = left_alone(3, 20_000, fps: 12)
+  tap_first_sinkholes(edit world)
+  run_to_year(edit world, 40_000, :wild, fps: 12)
+  expect survey_at(top_tube, world).abandoned_since == 20_050
+    and is_flooded_and_bare(survey_at(top_tube, world))
 
   world.obey(:deepen_valley)
-  leave_alone(edit world, 60_000)
-  expect top_tube(world).abandoned_since == 20_050
-  expect top_tube(world).stalactites() == "Stalactites up to 0.4 m long"
+  run_to_year(edit world, 60_000, :wild, fps: 12)
+  expect survey_at(top_tube, world).abandoned_since == 20_050
+  expect survey_at(top_tube, world).stalactites() == "Stalactites up to 0.4 m long"
 }
 
 test "a stream that comes back dissolves them, and the next dry spell starts from nothing" {
   set_time_limit(3m)
   canyon = vec2(66.6, 85.5)
   var world = World.new(3)
-  hold_river(edit world, 20_000)
+  run_to_year(edit world, 20_000, :held, fps: 12)
   wet = survey_at(canyon, world)
   expect wet.kind == :canyon and wet.condition().starts_with("A stream")
   expect wet.longest_stalactite == 0
 
-  tap_both(edit world)
-  hold_river(edit world, 35_000)
+  tap_first_sinkholes(edit world)
+  run_to_year(edit world, 35_000, :held, fps: 12)
   expect survey_at(canyon, world).stalactites() == "Stalactites up to 0.3 m long"
 
-  tap_both(edit world)
+  tap_first_sinkholes(edit world)
   while survey_at(canyon, world).abandoned_since is not none { step(edit world) }
   expect world.story.years < 38_000 and survey_at(canyon, world).longest_stalactite == 0
 
-  hold_river(edit world, 40_000)
-  tap_both(edit world)
-  hold_river(edit world, 50_000)
+  run_to_year(edit world, 40_000, :held, fps: 12)
+  tap_first_sinkholes(edit world)
+  run_to_year(edit world, 50_000, :held, fps: 12)
   expect survey_at(canyon, world).stalactites() == "Stalactites up to 0.2 m long"
   expect survey_at(canyon, world.in_year(30_000)).stalactites() == "Stalactites up to 0.2 m long"
   expect survey_at(canyon, world.in_year(38_000)).longest_stalactite == 0

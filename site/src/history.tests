@@ -1,5 +1,5 @@
 import random
-import ./playing { leave_alone, meddle, step, top_tube }
+import ./playing { left_alone, meddle, step, survey_at, top_tube }
 import ./report { Report }
 import ./story { Chapter }
 import ./timeline { Timeline }
@@ -39,8 +39,7 @@ test "however the cave is played with, each moment shows just what was there in 
 
 test "the first rock's history has the years, the totals and the notes that the ticket gives" {
   set_time_limit(3m)
-  var world = World.new(3)
-  leave_alone(edit world, 100_000)
+  var world = left_alone(3, 100_000, fps: 12)
   [first, second, third, fourth] = level_years(world.history) else panic("there are four levels")
   expect first == 10_650 and (second - 33_500).abs() <= 300
   expect (third - 56_300).abs() <= 300 and (fourth - 79_850).abs() <= 300
@@ -66,18 +65,17 @@ test "the first rock's history has the years, the totals and the notes that the 
   }
 
   opened = "Opened in year 10,850, with the river at 80 m"
-  now = top_tube(world)
+  now = survey_at(top_tube, world)
   expect now.kind == :tube and now.size() == "4.2 m across" and now.dates()[0] == opened
   expect now.abandoned_since is some(since) and (since - 33_700).abs() <= 300
-  then = top_tube(world.in_year(20_000))
+  then = survey_at(top_tube, world.in_year(20_000))
   expect then.kind == :tube and then.size() == "3.4 m across" and then.dates() == [opened]
   expect then.condition().starts_with("Flooded")
 }
 
 test "after year 200,000 the moments stop growing in number, and a level's is never thinned" {
   set_time_limit(3m)
-  var world = World.new(3)
-  leave_alone(edit world, 12_000)
+  var world = left_alone(3, 12_000, fps: 12)
 
   // Only the years pass here. The streams are dry until a late level is wanted.
   var story = Story.new(world.cave), history = History.new()

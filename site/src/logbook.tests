@@ -1,5 +1,5 @@
 import random
-import ./playing { leave_alone, meddle, step, tap_ground, top_tube }
+import ./playing { left_alone, meddle, run_to_year, step, survey_at, tap_first_sinkholes, top_tube }
 import ./report { Report }
 import ./world { World }
 
@@ -47,19 +47,18 @@ test "however the cave is played with, its dates are those that a search of ever
 test "a tube is abandoned from the first step after the plugging, and each spell has its own date" {
   set_time_limit(2m)
   opened = "Opened in year 10,850, with the river at 80 m"
-  var world = World.new(3)
-  leave_alone(edit world, 20_000)
-  expect top_tube(world).dates() == [opened]
+  var world = left_alone(3, 20_000, fps: 12)
+  expect survey_at(top_tube, world).dates() == [opened]
 
-  for x in [25, 90] { tap_ground(edit world, F32(x)) }
-  leave_alone(edit world, 23_000)
-  expect top_tube(world).dates() == [opened, "Abandoned since year 20,050"]
+  tap_first_sinkholes(edit world)
+  run_to_year(edit world, 23_000, :wild, fps: 12)
+  expect survey_at(top_tube, world).dates() == [opened, "Abandoned since year 20,050"]
 
-  for x in [25, 90] { tap_ground(edit world, F32(x)) }
-  leave_alone(edit world, 25_000)
-  expect top_tube(world).dates() == [opened]
+  tap_first_sinkholes(edit world)
+  run_to_year(edit world, 25_000, :wild, fps: 12)
+  expect survey_at(top_tube, world).dates() == [opened]
 
-  for x in [25, 90] { tap_ground(edit world, F32(x)) }
-  leave_alone(edit world, 26_000)
-  expect top_tube(world).dates() == [opened, "Abandoned since year 25,050"]
+  tap_first_sinkholes(edit world)
+  run_to_year(edit world, 26_000, :wild, fps: 12)
+  expect survey_at(top_tube, world).dates() == [opened, "Abandoned since year 25,050"]
 }

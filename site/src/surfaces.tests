@@ -1,20 +1,12 @@
 import random
 import ./draw/tunnels { Tunnel }
 import ./land/network { column_count }
-import ./playing { meddle, step }
+import ./playing { left_alone, meddle, run_frame, run_to_year, step, survey_at }
 import ./draw/hollows { margin }
 import ./report { Report }
 import ./timeline { Timeline }
 import ./survey { Survey }
 import ./world { World }
-
-// The small flows depend a little on the frame rate, so this keeps to four frames a second.
-fn watch_alone(edit world: World, until_year: Int) {
-  while world.story.years < until_year {
-    if world.is_at_rest() { world.obey(:deepen_valley) }
-    world.advance(0.25)
-  }
-}
 
 // Whether any of the tunnels that are drawn puts water at a place.
 fn is_drawn_wet(world: World, at: Vec2) -> Bool {
@@ -22,28 +14,27 @@ fn is_drawn_wet(world: World, at: Vec2) -> Bool {
 }
 
 fn expect_full(world: World, at: Vec2, condition: Str) {
-  survey = Survey.near(at, world.cave, world.logbook) else panic("there's no passage there")
+  survey = survey_at(at, world)
   expect survey.kind == :tube and survey.condition() == condition
   expect survey.water_depth == survey.shape.height() and is_drawn_wet(world, at)
 }
 
 test "the first rock's upright tubes have water up to the water table, and air above it" {
   set_time_limit(3m)
-  var world = World.new(3)
 
   // The page rounds its years down to the nearest 500.
-  watch_alone(edit world, 66_300)
+  var world = left_alone(3, 66_300, fps: 4)
   expect_full(world, vec2(175.7, 34.7), "Flooded, with 6% of a sinkhole’s rain.")
   expect is_drawn_wet(world, vec2(175.5, 35.9)) and not is_drawn_wet(world, vec2(175.3, 36.4))
   expect_full(world.in_year(20_000), vec2(146.1, 78.3), "Flooded, with 5% of a sinkhole’s rain.")
 
-  watch_alone(edit world, 100_200)
+  run_to_year(edit world, 100_200, :wild, fps: 4)
   report = Report.new(world)
   expect report.passage_length == 1931 and report.rock_removed == 12_840
   expect Timeline.new(world).levels.map(level => level.year) == [10_650, 33_400, 56_200, 79_750]
   expect_full(world, vec2(28.1, 12.9), "Abandoned, so it keeps its shape.")
   expect is_drawn_wet(world, vec2(28, 14)) and not is_drawn_wet(world, vec2(28, 14.3))
-  shaft = Survey.near(vec2(28.4, 15.8), world.cave, world.logbook) else panic("there's a shaft")
+  shaft = survey_at(vec2(28.4, 15.8), world)
   expect shaft.kind == :shaft and shaft.water_depth == 0.0
 }
 
@@ -123,11 +114,10 @@ test "however a cave is played with, no passage is shown empty well below the wa
 
 test "no passage is shown empty well below the water table, wherever the river is in an old level" {
   set_time_limit(5m)
-  var world = World.new(each(1, 3, 14))
-  watch_alone(edit world, 26_000)
+  var world = left_alone(each(1, 3, 14), 26_000, fps: 4)
   for n in 0..40 {
     world.obey(:drag_river(80.0 - F64(n) * 0.25))
-    world.advance(0.25)
+    run_frame(edit world, :held, fps: 4)
     expect expect_water_shown(world) > 0
   }
 }

@@ -1,8 +1,9 @@
 import random
 import shading { vec2 }
 import ./cave { most_sinkholes }
-import ./playing { tap_ground }
-import ./story { Chapter }
+import ./playing {
+  chapter_of, next_chapter_within, run_for_seconds, run_frame, run_to_chapter, tap_ground,
+}
 
 fn sinkhole_places(world: World) -> List<F32> {
   world.cave.boundary.sinkholes.map(junction => world.cave.network.junctions[junction].x)
@@ -13,15 +14,6 @@ fn with_one_sinkhole(seed: u16, x: F32) -> World {
   for place in sinkhole_places(world) { tap_ground(edit world, place) }
   tap_ground(edit world, x)
   world
-}
-
-fn watch(edit world: World, seconds: Int) {
-  for _ in 0..seconds * 4 { world.advance(0.25) }
-}
-
-fn watch_until(edit world: World, chapter: Chapter) {
-  while world.story.chapter(world.cave) != chapter and world.time < 240.0 { world.advance(0.25) }
-  expect world.story.chapter(world.cave) == chapter
 }
 
 test "a tap on the ground opens a sinkhole there, and another plugs it" {
@@ -79,28 +71,20 @@ test "a tap on the shaft under a sinkhole doesn't plug it" {
   expect sinkhole_places(world) == before
 }
 
-// Runs the world until its story reaches another chapter, and returns that.
-fn next_chapter(edit world: World) -> Chapter {
-  before = world.story.chapter(world.cave)
-  for _ in 0..200 {
-    world.advance(0.25)
-    if world.story.chapter(world.cave) != before { break }
-  }
-
-  world.story.chapter(world.cave)
-}
-
 test "the story follows the cave from one level to the next" {
   set_time_limit(2m)
   var world = World.new(3)
-  expect world.story.chapter(world.cave) == :seeping
-  expect next_chapter(edit world) == :breakthrough and 10.0 < world.time < 30.0
-  expect next_chapter(edit world) == :rounding
-  expect next_chapter(edit world) == :ripe
+  expect chapter_of(world) == :seeping
+  expect next_chapter_within(edit world, 50, :held, fps: 4) == :breakthrough
+    and 10.0 < world.time < 30.0
+  expect next_chapter_within(edit world, 50, :held, fps: 4) == :rounding
+  expect next_chapter_within(edit world, 50, :held, fps: 4) == :ripe
 
   world.obey(:drag_river(50.0))
-  expect next_chapter(edit world) == :capturing and world.story.levels == [80.0]
-  expect next_chapter(edit world) == :breakthrough and world.story.levels == [80.0, 50.0]
+  expect next_chapter_within(edit world, 50, :held, fps: 4) == :capturing
+    and world.story.levels == [80.0]
+  expect next_chapter_within(edit world, 50, :held, fps: 4) == :breakthrough
+    and world.story.levels == [80.0, 50.0]
 }
 
 test "with every sinkhole plugged, the story says that no water gets in" {
@@ -109,16 +93,16 @@ test "with every sinkhole plugged, the story says that no water gets in" {
     world.obey(:tap(world.cave.network.junctions[junction]))
   }
 
-  expect world.story.chapter(world.cave) == :dry
+  expect chapter_of(world) == :dry
 }
 
 test "the motes are gone within 3 seconds of the last sinkhole being plugged, at any speed" {
   set_time_limit(2m)
   var world = World.new(3)
-  watch(edit world, 33)
+  run_for_seconds(edit world, 33, :held, fps: 4)
   [first, last] = sinkhole_places(world) else panic("there are two")
   tap_ground(edit world, first)
-  watch(edit world, 3)
+  run_for_seconds(edit world, 3, :held, fps: 4)
   expect world.motes.all.size > 100
 
   tap_ground(edit world, last)
@@ -138,12 +122,7 @@ test "an added sinkhole goes where there's the most room" {
 test "left to a wild river, other rocks end up with four levels too" {
   set_time_limit(3m)
   var world = World.new(each(100, 104))
-  while world.story.chapter(world.cave) != :finished and world.time < 240.0 {
-    if world.is_at_rest() { world.obey(:deepen_valley) }
-    world.advance(0.25)
-  }
-
-  expect world.story.chapter(world.cave) == :finished
+  run_to_chapter(edit world, :finished, :wild, fps: 4)
   expect world.story.levels == [80.0, 58.0, 36.0, 14.0]
 }
 
@@ -159,7 +138,9 @@ test "whatever is asked of any rock, its steps go on, and the rain comes out at 
   for move in moves {
     match move {
       :ask(request) => world.obey(request)
-      :watch(quarter_seconds) => for _ in 0..quarter_seconds % 4 { world.advance(0.25) }
+      :watch(quarter_seconds) => for _ in 0..quarter_seconds % 4 {
+        run_frame(edit world, :held, fps: 4)
+      }
     }
   }
 
@@ -185,7 +166,7 @@ test "a paused cave doesn't change, even as the river is lowered and a sinkhole 
 test "the first level keeps its stream while the river sinks, since no other way is open yet" {
   set_time_limit(2m)
   var world = World.new(3)
-  watch_until(edit world, :ripe)
+  run_to_chapter(edit world, :ripe, :held, fps: 4)
   main_route = world.cave.flow.currents
     .filter(current => current.water > 150_000_000)
     .map(current => current.branch.joint)
@@ -209,22 +190,17 @@ test "the first level keeps its stream while the river sinks, since no other way
 test "a spring that no crack can capture isn't said to be losing a race for ever" {
   set_time_limit(2m)
   var world = with_one_sinkhole(1, 183)
-  watch_until(edit world, :ripe)
+  run_to_chapter(edit world, :ripe, :held, fps: 4)
   world.obey(:deepen_valley)
-  watch(edit world, 60)
-  expect world.story.levels == [80.0] and world.story.chapter(world.cave) != :capturing
+  run_for_seconds(edit world, 60, :held, fps: 4)
+  expect world.story.levels == [80.0] and chapter_of(world) != :capturing
 }
 
 // Watches for a minute, which is time enough for any chapter that promises another.
 fn expect_promise_kept(edit world: World) {
-  chapter = world.story.chapter(world.cave)
+  chapter = chapter_of(world)
   if chapter is not :seeping | :breakthrough | :rounding | :capturing { return }
-  for _ in 0..240 {
-    world.advance(0.25)
-    if world.story.chapter(world.cave) != chapter { break }
-  }
-
-  expect world.story.chapter(world.cave) != chapter
+  expect next_chapter_within(edit world, 60, :held, fps: 4) != chapter
 }
 
 test "wherever the only sinkhole is, whatever the story says is under way comes to an end" {
@@ -239,31 +215,32 @@ test "wherever the only sinkhole is, whatever the story says is under way comes 
 test "a level whose river drops by only a few meters still finishes growing" {
   set_time_limit(3m)
   var world = World.new(each(8, 19, 39))
-  watch_until(edit world, :rounding)
+  run_to_chapter(edit world, :rounding, :held, fps: 4)
   world.obey(:drag_river(each(75.0, 74.0)))
   expect_promise_kept(edit world)
-  expect world.story.chapter(world.cave) == :ripe and world.story.levels == [80.0]
+  expect chapter_of(world) == :ripe and world.story.levels == [80.0]
 }
 
 test "a stranded stream is said to be so, and a sinkhole further inland then starts the next level" {
   set_time_limit(2m)
   var world = with_one_sinkhole(1, 183)
-  watch_until(edit world, :ripe)
+  run_to_chapter(edit world, :ripe, :held, fps: 4)
   world.obey(:deepen_valley)
-  watch_until(edit world, :stranded)
+  run_to_chapter(edit world, :stranded, :held, fps: 4)
   tap_ground(edit world, 100)
-  expect next_chapter(edit world) == :capturing
-  expect next_chapter(edit world) == :breakthrough and world.story.levels == [80.0, 58.0]
+  expect next_chapter_within(edit world, 50, :held, fps: 4) == :capturing
+  expect next_chapter_within(edit world, 50, :held, fps: 4) == :breakthrough
+    and world.story.levels == [80.0, 58.0]
 }
 
 test "a small drop and then a large one make no level at a height that the river only passed" {
   set_time_limit(2m)
   var world = World.new(3)
-  watch_until(edit world, :ripe)
+  run_to_chapter(edit world, :ripe, :held, fps: 4)
   world.obey(:drag_river(73.0))
-  watch(edit world, 20)
+  run_for_seconds(edit world, 20, :held, fps: 4)
   world.obey(:deepen_valley)
-  watch(edit world, 20)
+  run_for_seconds(edit world, 20, :held, fps: 4)
   expect world.story.levels == [80.0, 51.0]
 }
 
@@ -271,14 +248,14 @@ test "however the river is lowered, each level is at a height where it rested" {
   set_time_limit(3m)
   seed = u16(each(0..6))
   var world = World.new(seed), rng = random.new(seed), rests: List<F64> = [highest_river]
-  watch(edit world, rng.between(10, 25))
+  run_for_seconds(edit world, rng.between(10, 25), :held, fps: 4)
   for _ in 0..5 {
     world.obey(:drag_river(world.cave.boundary.river - rng.float() * 8.0))
-    watch(edit world, rng.between(3, 12))
+    run_for_seconds(edit world, rng.between(3, 12), :held, fps: 4)
     rests.push(world.cave.boundary.river)
     if rng.chance(0.5) {
       world.obey(:deepen_valley)
-      watch(edit world, rng.between(6, 15))
+      run_for_seconds(edit world, rng.between(6, 15), :held, fps: 4)
       rests.push(world.cave.boundary.river)
     }
   }

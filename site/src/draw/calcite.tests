@@ -1,14 +1,8 @@
 import test_tabs { BrowserTab, css, wait }
 import ../lines { distance_to_line }
 import ../looking { color_at, drag, draw, open_world, point_at, point_at_chart, show_chart }
-import ../playing { leave_alone }
+import ../playing { left_alone }
 import ./tunnels { Tunnel }
-
-fn left_alone(until_year: Int) -> World {
-  var world = World.new(3)
-  leave_alone(edit world, until_year)
-  world
-}
 
 // What the atlas would say, without its coarseness.
 fn sound(at: Vec2, passages: [Tunnel]) -> Sounding {
@@ -34,7 +28,7 @@ fn in_top_tube(world: World, outward: F32) -> List<Spike> {
 
 test "they have many lengths and uneven gaps, keep their places, and each has its stalagmite" {
   set_time_limit(3m)
-  world = left_alone(100_000)
+  world = left_alone(3, 100_000, fps: 12)
   (hanging, standing) = (in_top_tube(world, 1), in_top_tube(world, -1))
   lengths = hanging.map(spike => spike.length)
   expect lengths.max() is some(longest) and 1.3 < longest < 1.35
@@ -65,7 +59,7 @@ fn drips_into_stream(from: Vec2, passages: [Tunnel]) -> Bool {
 
 test "where passages run together, none hangs from thin air or over the stream of another" {
   set_time_limit(3m)
-  world = left_alone(each(40_000, 80_000))
+  world = left_alone(3, each(40_000, 80_000), fps: 12)
   (passages, spikes) = (tunnels.of(world), of(world))
   var rooted = 0, over_streams = 0
   for spike in spikes {
@@ -122,7 +116,7 @@ test "the lamp finds the top tube hung with calcite, to scale, and less of it in
   wait(1s)
 
   // This pair is the top tube's longest, about 4 m east of the lamp.
-  twin = left_alone(100_000)
+  twin = left_alone(3, 100_000, fps: 12)
   passages = tunnels.of(twin)
   [(stalactite, roof), (stalagmite, floor)] = [F32(1), -1].map(outward => {
     spike = in_top_tube(twin, outward).first_where(one => one.near.x > 174 and one.thickness > 0.32)

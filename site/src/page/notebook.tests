@@ -1,8 +1,7 @@
 import shading { Vec2, vec2 }
 import test_tabs { BoundingBox, BrowserTab, css, wait }
 import ../looking { holds, open_finished_cave, pixel_in, resize, scale_of, windows }
-import ../playing { leave_alone }
-import ../world { World }
+import ../playing { left_alone, top_tube }
 
 const tube = Shape { radius: 2.0, slot_width: 0.0, slot_depth: 0.0 }
 const keyhole = Shape { radius: 1.0, slot_width: 0.8, slot_depth: 2.0 }
@@ -11,8 +10,6 @@ const canyon = Shape { radius: 0.125, slot_width: 0.8, slot_depth: 2.75 }
 expect walls_at(0.0, tube) == (-2.0, 2.0) and walls_at(-1.2, tube) == (-1.6, 1.6)
 expect walls_at(0.0, keyhole) == (-2.0, 2.0) and walls_at(1.0, keyhole) == (-1.0, -1.0)
 expect walls_at(0.0, canyon) == (-1.5, 1.5) and walls_at(0.3, canyon) == (-1.375, 1.5)
-
-const top_tube = vec2(172, 75.4)
 
 // The notebook is whole and in the window, and leaves `room` pixels of picture around the lamp.
 fn expect_lamp_seen(tab: BrowserTab, x: F64, y: F64, room: F64) {
@@ -75,8 +72,7 @@ test "on a phone the notebook leaves the lamp in sight, and with the chart open 
 // A keyhole with stalactites has the most words. This one is near the middle of the slice, so a
 // zoomed view can put it anywhere.
 fn wordiest_place() -> Vec2 {
-  var world = World.new(3)
-  leave_alone(edit world, 100_000)
+  var world = left_alone(3, 100_000, fps: 12)
   world.cave.network.junctions.sorted_by(at => (at - vec2(110, 60)).length()).first_where(at => {
     [F32(-0.5), 0, 0.5].all(nudge => {
       Survey.near(at + nudge, world.cave, world.logbook) is some(survey)
