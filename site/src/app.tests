@@ -8,8 +8,8 @@ import ./draw/waterfalls
 import ./lamp { Lamp }
 import ./land/strata { Strata, depth_in_shale, in_lens }
 import ./looking {
-  best_near, brightness, click_at, color_at, drag, draw, greenness, open_world, point_at, resize,
-  wateriness,
+  best_near, brightness, click_at, color_at, drag, draw, greenness, middle, open_world, point_at,
+  resize, totals, wateriness, zoom_in_on, zoomed,
 }
 import ./playing { run_for_seconds }
 import ./streams { Stream }
@@ -61,8 +61,8 @@ test "the first screen has sky, soil, limestone, shale, gravel and a river" {
   expect soil.r > soil.g > soil.b and brightness(soil) < 60
 
   for lens in layers.lenses {
-    middle = in_lens(layers, lens, 0.5)
-    (shale, limestone) = (color_at(tab, middle), color_at(tab, middle - vec2(0, 6)))
+    center = in_lens(layers, lens, 0.5)
+    (shale, limestone) = (color_at(tab, center), color_at(tab, center - vec2(0, 6)))
     expect shale.r > shale.g + 10 and shale.g < limestone.g - 15
   }
 
@@ -316,15 +316,15 @@ test "the wheel zooms in on the pointer, and a drag moves the view" {
   tab = open_world()
   wait(1s)
   handle = tab.bounding_box(css(".handle"))
-  point_at(tab, vec2(128, 66))
+  point_at(tab, middle)
   tab.scroll_by(css("canvas"), 0.0, -300.0)
   wait(1s)
-  zoomed = tab.bounding_box(css(".handle"))
-  expect zoomed.x > handle.x + 50.0
+  enlarged = tab.bounding_box(css(".handle"))
+  expect enlarged.x > handle.x + 50.0
 
-  drag(tab, vec2(128, 66), vec2(108, 66))
+  drag(tab, middle, middle - vec2(20, 0))
   wait(1s)
-  expect (tab.bounding_box(css(".handle")).x - (zoomed.x - 40.0)).abs() < 1.0
+  expect (tab.bounding_box(css(".handle")).x - (enlarged.x - 40.0)).abs() < 1.0
 
   tab.press_in(css("canvas"), "0")
   wait(1s)
@@ -336,7 +336,7 @@ test "the heading and its key have a backing while the view is zoomed in" {
   tab = open_world()
   wait(250ms)
   expect tab.count(css("header.backed")) == 0
-  point_at(tab, vec2(128, 66))
+  point_at(tab, middle)
   tab.scroll_by(css("canvas"), 0.0, -300.0)
   expect tab.has_text(css("header.backed"), "Caves Along the Joints")
 }
@@ -345,7 +345,7 @@ test "the totals count the years, the passage, the rock and the acid" {
   set_time_limit(5m)
   tab = open_world()
   wait(30s)
-  [years, passage, rock, acid] = tab.texts(css(".totals dd")) else panic("there are four figures")
+  [years, passage, rock, acid] = totals(tab) else panic("there are four figures")
   expect years is "17,500" | "18,000"
   expect 200 < figure(passage) < 600
   expect acid == "{rock} worth"
@@ -417,16 +417,14 @@ test "where a flooded tube's ragged edge strays over shale, the shale is drawn i
   stray = furthest_stray(twin)
   expect stray.depth > 0.07
 
-  // At the most zoom, which is 8, a pixel is 6 cm wide. Eight drags bring the place to the middle.
-  middle = vec2(128, 66)
-  for _ in 0..12 { tab.scroll_by(css("canvas"), 0.0, -300.0) }
-  for _ in 0..8 { drag(tab, stray.place, middle) }
+  // At the most zoom, a pixel is 6 cm wide.
+  zoom_in_on(tab, stray.place)
   tab.hover("Pause")
   wait(1s)
   draw(tab)
   expect wateriness(color_at(tab, middle)) < 0
-  in_tube = middle + (stray.tube - stray.place).normalize_or_zero() * 0.4 * 8
-  expect wateriness(color_at(tab, in_tube)) > 40
+  in_tube = stray.place + (stray.tube - stray.place).normalize_or_zero() * 0.4
+  expect wateriness(color_at(tab, zoomed(in_tube, stray.place))) > 40
 }
 
 test "a river that's been held back waits to be lowered" {
@@ -450,12 +448,12 @@ test "Pause stops the years, and New rock starts them again" {
   tab = open_world()
   wait(10s)
   tab.click("Pause")
-  paused = tab.texts(css(".totals dd"))
+  paused = totals(tab)
   wait(5s)
-  expect tab.texts(css(".totals dd")) == paused and figure(paused[0]) > 5000
+  expect totals(tab) == paused and figure(paused[0]) > 5000
   tab.click("New rock")
   wait(1s)
-  expect figure(tab.texts(css(".totals dd"))[0]) == 0
+  expect figure(totals(tab)[0]) == 0
 }
 
 fn figure(text: Str) -> Int {
@@ -486,11 +484,11 @@ test "the cave survives the loss of the GPU" {
   set_time_limit(5m)
   tab = open_world()
   wait(5s)
-  years = figure(tab.texts(css(".totals dd"))[0])
+  years = figure(totals(tab)[0])
   tab.lose_gpu()
   wait(10s)
   draw(tab)
-  expect figure(tab.texts(css(".totals dd"))[0]) > years + 1000
+  expect figure(totals(tab)[0]) > years + 1000
   expect wateriness(color_at(tab, vec2(230, 78))) > 60
 }
 
@@ -504,22 +502,20 @@ test "an upright tube below the river is drawn full, and so is its cross section
   tab = open_world()
   wait(110750ms)
   tab.click("Pause")
-  (middle, tube) = (vec2(128, 66), vec2(175.5, 34.5))
-  for _ in 0..12 { tab.scroll_by(css("canvas"), 0.0, -300.0) }
-  for _ in 0..8 { drag(tab, tube, middle) }
+  tube = vec2(175.5, 34.5)
+  zoom_in_on(tab, tube)
   wait(250ms)
-  expect tab.texts(css(".totals dd"))[0] == "66,000"
+  expect totals(tab)[0] == "66,000"
   expect tab.texts(css(".condition")) == ["Flooded, with 6% of a sinkhole’s rain."]
   radius = tab.attribute(css("#passage circle"), "r")?.to_float() else panic("it has a radius")
   expect tab.attribute(css(".notebook .water"), "y")?.to_float() == -radius
 
-  // At the most zoom, a meter is as long as 8 are in the whole slice.
   tab.hover("Pause")
   wait(1s)
   draw(tab)
   for (place, is_wet) in [
     (vec2(175.7, 34.7), true), (vec2(175.5, 35.7), true), (vec2(175.2, 37), false),
   ] {
-    expect (wateriness(color_at(tab, middle + (place - tube) * 8)) > 30) == is_wet
+    expect (wateriness(color_at(tab, zoomed(place, tube))) > 30) == is_wet
   }
 }

@@ -1,9 +1,15 @@
-// Helpers for the tests that look at the picture. The window shows the whole slice, at two pixels
-// to the meter, so where a place should be drawn is worked out here and not by the page's camera.
+// Helpers for the tests that look at the page. They take places in meters, as those are drawn with
+// no zoom. Which pixel that should be is worked out here, and not by the page's camera.
 import shading { Vec2, vec2 }
 import test_tabs { BoundingBox, BrowserTab, TestColor, css, open_blank_tab, wait }
 
-// The GPU is drawn in software, so frames are few and only those that are looked at are drawn.
+// This place is in the middle of the picture, when there's no zoom.
+pub const middle = vec2(128, 66)
+
+const most_zoom = 8
+
+// The GPU is drawn in software, so the window is small, there are four frames a second, and only
+// those that are looked at are drawn.
 pub fn open_world(has_touch: Bool = false) -> BrowserTab {
   tab = open_blank_tab()
   if has_touch { tab.add_touch_screen() }
@@ -35,16 +41,14 @@ pub fn resize(tab: BrowserTab, width: Int, height: Int) {
   wait(250ms)
 }
 
-// How many pixels there are to a meter, with no zoom. The whole view is 272 m by 160 m.
+pub fn picture_of(tab: BrowserTab) -> BoundingBox { tab.bounding_box(css("canvas")) }
+
+// How many pixels there are to a meter. The whole view is 272 m by 160 m.
 pub fn scale_of(picture: BoundingBox) -> F64 { min(picture.width / 272.0, picture.height / 160.0) }
 
-// Where a place is drawn with no zoom. The middle is 128 m from the left and 66 m high.
 pub fn pixel_in(picture: BoundingBox, place: Vec2) -> (F64, F64) {
-  scale = scale_of(picture)
-  (
-    picture.width / 2.0 + F64(place.x - 128) * scale,
-    picture.height / 2.0 - F64(place.y - 66) * scale,
-  )
+  offset = (place - middle).to_f64() * scale_of(picture)
+  (picture.width / 2.0 + offset.x, picture.height / 2.0 - offset.y)
 }
 
 pub fn holds(outer: BoundingBox, inner: BoundingBox) -> Bool {
@@ -65,10 +69,13 @@ pub fn show_chart(tab: BrowserTab) {
   tab.click("History")
   tab.resize(544, 600)
   for _ in 0..3 {
-    below = tab.bounding_box(css("main")).height - tab.bounding_box(css("canvas")).height
+    below = tab.bounding_box(css("main")).height - picture_of(tab).height
     tab.resize(544, 320 + below.round().to_int_clamped())
   }
 }
+
+// The years, the passage, the rock removed and the acid spent.
+pub fn totals(tab: BrowserTab) -> List<Text> { tab.texts(css(".totals dd")) }
 
 pub fn point_at_chart(tab: BrowserTab, place: F64) {
   tab.point_at(css(".plot"), tab.bounding_box(css(".plot")).width * place, 30.0)
@@ -80,10 +87,8 @@ pub fn draw(tab: BrowserTab) {
   tab.set_gpu_drawing(false)
 }
 
-pub fn pixel_of(place: Vec2) -> (F64, F64) { (F64(place.x + 8) * 2.0, F64(146 - place.y) * 2.0) }
-
 pub fn point_at(tab: BrowserTab, place: Vec2) {
-  (x, y) = pixel_of(place)
+  (x, y) = pixel_in(picture_of(tab), place)
   tab.point_at(css("canvas"), x, y)
 }
 
@@ -93,6 +98,12 @@ pub fn click_at(tab: BrowserTab, place: Vec2) {
   tab.pointer_up()
 }
 
+pub fn touch_at(tab: BrowserTab, place: Vec2) {
+  (x, y) = pixel_in(picture_of(tab), place)
+  tab.finger_down(css("canvas"), x, y)
+  tab.finger_up()
+}
+
 pub fn drag(tab: BrowserTab, from: Vec2, to: Vec2) {
   point_at(tab, from)
   tab.pointer_down()
@@ -100,8 +111,20 @@ pub fn drag(tab: BrowserTab, from: Vec2, to: Vec2) {
   tab.pointer_up()
 }
 
+// Scrolls to the most zoom, and brings a place to the middle of the picture, with the lamp on it.
+pub fn zoom_in_on(tab: BrowserTab, center: Vec2) {
+  point_at(tab, middle)
+  for _ in 0..12 { tab.scroll_by(css("canvas"), 0.0, -300.0) }
+
+  // One drag that went the whole way would leave the window.
+  for _ in 0..most_zoom { drag(tab, center, middle) }
+}
+
+// After `zoom_in_on`, this is what to give the other helpers for a place.
+pub fn zoomed(place: Vec2, center: Vec2) -> Vec2 { middle + (place - center) * F32(most_zoom) }
+
 pub fn color_at(tab: BrowserTab, place: Vec2) -> TestColor {
-  (x, y) = pixel_of(place)
+  (x, y) = pixel_in(picture_of(tab), place)
   tab.color_at(css("canvas"), x, y)
 }
 

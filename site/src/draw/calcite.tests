@@ -1,7 +1,10 @@
 import test_tabs { BrowserTab, css, wait }
 import ../lines { distance_to_line }
-import ../looking { color_at, drag, draw, open_world, point_at, point_at_chart, show_chart }
-import ../playing { left_alone }
+import ../looking {
+  color_at, draw, middle, open_finished_cave, point_at, point_at_chart, show_chart, zoom_in_on,
+  zoomed,
+}
+import ../playing { left_alone, top_tube }
 import ./tunnels { Tunnel }
 
 // What the atlas would say, without its coarseness.
@@ -74,15 +77,10 @@ test "where passages run together, none hangs from thin air or over the stream o
   expect over_streams > 10 and rooted > spikes.size / 2
 }
 
-const middle = vec2(128, 66)
-
-// This is on a whole pixel, so that drags bring it exactly to the middle.
-const top_tube = vec2(172, 75.5)
-
 // Whether calcite is drawn so many meters along a spike, with the top tube in the middle of the
 // view at the most zoom. The lamplit rock has hardly any blue.
 fn is_pale(tab: BrowserTab, spike: Spike, root: Vec2, along: F32) -> Bool {
-  color = color_at(tab, middle + (root - vec2(0, along * spike.outward) - top_tube) * 8)
+  color = color_at(tab, zoomed(root - vec2(0, along * spike.outward), top_tube))
   color.b > 110 and color.b * 10 > color.r * 7
 }
 
@@ -107,12 +105,8 @@ fn look_back(tab: BrowserTab, year: Int) {
 test "the lamp finds the top tube hung with calcite, to scale, and less of it in the past"
     with test_tabs {
   set_time_limit(15m)
-  tab = open_world()
-  wait(167s)
-  tab.click("Pause")
-  point_at(tab, middle)
-  for _ in 0..12 { tab.scroll_by(css("canvas"), 0.0, -300.0) }
-  for _ in 0..8 { drag(tab, top_tube, middle) }
+  tab = open_finished_cave(has_touch: false)
+  zoom_in_on(tab, top_tube)
   wait(1s)
 
   // This pair is the top tube's longest, about 4 m east of the lamp.

@@ -1,9 +1,11 @@
 import shading { vec2 }
 import test_tabs { BrowserTab, css, role, wait }
 import ../looking {
-  click_at, color_at, drag, draw, holds, open_chart, open_finished_cave, open_world, pixel_in,
-  point_at, point_at_chart, resize, wateriness, windows,
+  click_at, color_at, drag, draw, holds, middle, open_chart, open_finished_cave, open_world,
+  picture_of, pixel_in, point_at, point_at_chart, resize, scale_of, totals, touch_at, wateriness,
+  windows,
 }
+import ../playing { first_sinkholes, top_tube }
 import ../world { World }
 
 with test_tabs
@@ -38,21 +40,20 @@ test "History opens and closes a chart of the river, its levels and the rock rem
 fn expect_cave_uncovered(tab: BrowserTab, width: Int, height: Int) {
   tab.resize(width, height)
   wait(250ms)
-  (picture, chart) = (tab.bounding_box(css("canvas")), tab.bounding_box(css(".history")))
+  (picture, chart) = (picture_of(tab), tab.bounding_box(css(".history")))
   controls = tab.bounding_box(css(".controls"))
   expect picture.y + picture.height <= chart.y + 0.5 and picture.height > F64(height) / 2.0
   expect chart.x + chart.width <= F64(width) and controls.y + controls.height <= F64(height)
   expect tab.bounding_box(css(".plot")).width * 0.75 >= chart.width / 2.0
 
-  // The slice is 272 m by 160 m, and its middle is 128 m from the left and 66 m high.
-  scale = min(picture.width / 272.0, picture.height / 160.0)
-  (middle_x, middle_y) = (picture.width / 2.0, picture.height / 2.0)
-  tab.point_at(css("canvas"), middle_x + 44.0 * scale, middle_y - 9.4 * scale)
+  point_at(tab, top_tube)
   wait(250ms)
   expect tab.texts(css(".notebook h2")) == ["Tube"]
   notebook = tab.bounding_box(css(".notebook"))
-  is_in_sky = notebook.y + notebook.height < middle_y - 40.0 * scale
-  expect is_in_sky or notebook.x > middle_x + 76.0 * scale or not notebook.overlaps(picture)
+  (cliff, ground) = pixel_in(picture, vec2(204, 106))
+  expect notebook.y + notebook.height < ground
+    or notebook.x > cliff
+    or not notebook.overlaps(picture)
 }
 
 test "with the chart open, nothing covers the cave, even on a phone with the notebook out" {
@@ -104,14 +105,14 @@ test "in year 100,000 the bars' title has its own place, and the fullest noteboo
   }
 }
 
-fn totals(tab: BrowserTab) -> List<Text> { tab.texts(css(".totals dd")) }
-
 fn readings(tab: BrowserTab) -> (List<Text>, List<Text>, Text?) {
   (totals(tab), tab.texts(css(".longest")), tab.attribute(css(".river"), "d"))
 }
 
 // In a narrow window, the top of the hint to drag the river is 9 m below it.
-fn river_height(tab: BrowserTab) -> F64 { 146.0 - tab.bounding_box(css(".handle")).y / 2.0 + 9.0 }
+fn river_height(tab: BrowserTab) -> F64 {
+  146.0 - tab.bounding_box(css(".handle")).y / scale_of(picture_of(tab)) + 9.0
+}
 
 fn press(tab: BrowserTab, key: Str, times: Int = 1) {
   for _ in 0..times { tab.press(key) }
@@ -124,7 +125,7 @@ test "a click on the chart shows that year's cave, totals, caption, bars and not
   tab.click("3×")
   wait(25s)
   tab.click("Pause")
-  (top_tube, second_river) = (vec2(172, 75.4), vec2(222, 56))
+  second_river = vec2(222, 56)
   opened = "Opened in year 10,850, with the river at 80 m"
   point_at(tab, top_tube)
   draw(tab)
@@ -177,7 +178,7 @@ test "the keys step between moments, and don't move the view" {
   tab.click("3×")
   wait(7s)
   tab.click("Pause")
-  point_at(tab, vec2(128, 66))
+  point_at(tab, middle)
   tab.scroll_by(css("canvas"), 0.0, -300.0)
   wait(250ms)
   (present, handle) = (totals(tab), tab.bounding_box(css(".handle")))
@@ -264,7 +265,7 @@ test "a moment keeps its own sinkholes, and New rock returns to the present with
   tab.click("3×")
   wait(7s)
   tab.click("Pause")
-  for x in [25, 90] { click_at(tab, vec2(F32(x), 110)) }
+  for x in first_sinkholes { click_at(tab, vec2(x, 110)) }
   wait(1s)
   draw(tab)
   cave = World.new(session.first_seed).cave
@@ -344,10 +345,8 @@ test "in any window, with the notebook out or not, the labels of nine levels can
   tab = open_staircase(8, 41.0, 45s)
   for (width, height) in windows {
     resize(tab, width, height)
-    for (place, notebooks) in [(vec2(172, 75.4), 1), (vec2(100, 140), 0)] {
-      (x, y) = pixel_in(tab.bounding_box(css("canvas")), place)
-      tab.finger_down(css("canvas"), x, y)
-      tab.finger_up()
+    for (place, notebooks) in [(top_tube, 1), (vec2(100, 140), 0)] {
+      touch_at(tab, place)
       wait(250ms)
       expect tab.count(css(".notebook")) == notebooks
       expect_labels_apart(tab, 9)

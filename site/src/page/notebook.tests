@@ -1,6 +1,9 @@
 import shading { Vec2, vec2 }
 import test_tabs { BoundingBox, BrowserTab, css, wait }
-import ../looking { holds, open_finished_cave, pixel_in, resize, scale_of, windows }
+import ../looking {
+  holds, open_finished_cave, picture_of, pixel_in, point_at, resize, scale_of, totals, touch_at,
+  windows, zoom_in_on,
+}
 import ../playing { left_alone, top_tube }
 
 const tube = Shape { radius: 2.0, slot_width: 0.0, slot_depth: 0.0 }
@@ -15,7 +18,7 @@ expect walls_at(0.0, canyon) == (-1.5, 1.5) and walls_at(0.3, canyon) == (-1.375
 fn expect_lamp_seen(tab: BrowserTab, x: F64, y: F64, room: F64) {
   notebook = tab.bounding_box(css(".notebook"))
   lamp = BoundingBox { x: x - room, y: y - room, width: room * 2.0, height: room * 2.0 }
-  expect not (notebook.overlaps(lamp) and notebook.overlaps(tab.bounding_box(css("canvas"))))
+  expect not (notebook.overlaps(lamp) and notebook.overlaps(picture_of(tab)))
   expect holds(tab.bounding_box(css("body")), notebook)
   expect not tab.overflows_horizontally(css(".notebook"))
 
@@ -28,17 +31,11 @@ fn expect_lamp_seen(tab: BrowserTab, x: F64, y: F64, room: F64) {
 
 // Touches or points at a place, with no zoom.
 fn expect_cave_seen(tab: BrowserTab, has_touch: Bool, place: Vec2) {
-  picture = tab.bounding_box(css("canvas"))
+  picture = picture_of(tab)
   (x, y) = pixel_in(picture, place)
-  if has_touch {
-    tab.finger_down(css("canvas"), x, y)
-    tab.finger_up()
-  } else {
-    tab.point_at(css("canvas"), x, y)
-  }
-
+  if has_touch { touch_at(tab, place) } else { point_at(tab, place) }
   wait(250ms)
-  expect tab.bounding_box(css("canvas")) == picture
+  expect picture_of(tab) == picture
   expect_lamp_seen(tab, x, y, 10.0 * scale_of(picture))
   if tab.count(css(".history")) == 0 { return }
 
@@ -54,7 +51,7 @@ test "on a phone the notebook leaves the lamp in sight, and with the chart open 
   set_time_limit(15m)
   has_touch = each(true, false)
   tab = open_finished_cave(has_touch)
-  expect tab.texts(css(".totals dd"))[..3] == ["100,000", "1,931 m", "12,840 m³"]
+  expect totals(tab)[..3] == ["100,000", "1,931 m", "12,840 m³"]
   tab.click("History")
   for (width, height) in [(667, 375), (844, 390), (375, 553), (360, 640), (1024, 600)] {
     resize(tab, width, height)
@@ -85,15 +82,8 @@ fn wordiest_place() -> Vec2 {
 // At the most zoom, drags a place to the corners, the sides and the upper middle of the picture,
 // with the lamp on it.
 fn expect_lamp_seen_zoomed(tab: BrowserTab, place: Vec2) {
-  picture = tab.bounding_box(css("canvas"))
-  (middle_x, middle_y) = (picture.width / 2.0, picture.height / 2.0)
-  (x, y) = pixel_in(picture, place)
-  tab.point_at(css("canvas"), middle_x, middle_y)
-  for _ in 0..12 { tab.scroll_by(css("canvas"), 0.0, -300.0) }
-  tab.pointer_down()
-  tab.point_at(css("canvas"), middle_x + (middle_x - x) * 8.0, middle_y + (middle_y - y) * 8.0)
-  tab.pointer_up()
-  tab.point_at(css("canvas"), middle_x, middle_y)
+  picture = picture_of(tab)
+  zoom_in_on(tab, place)
   tab.pointer_down()
   for across in [0.02, 0.5, 0.98] {
     for down in [0.02, 0.3, 0.98] {
