@@ -87,6 +87,23 @@ test "water that rises dissolves nothing until it reaches the roof, and then it 
   expect after_step(100, world.cave, k, trickle + 1) == 0
 }
 
+test "a stalactite whose tip a pool has covered keeps its length" {
+  set_time_limit(3m)
+  var world = left_alone(30, 100_000, fps: 4)
+  for until_year in [110_000, 118_000] {
+    world.obey(:add_sinkhole)
+    run_to_year(edit world, until_year, :wild, fps: 4)
+  }
+
+  place = vec2(118.8, 74.1)
+  (before, tube) = (survey_at(place, world.in_year(117_000)), survey_at(place, world))
+  expect tube.size() == "1.7 m across" and tube.abandoned_since is not none
+  expect tube.water_depth.to_fixed(1) == "1.3"
+  expect tube.stalactites() == "Stalactites up to 1.1 m long"
+  expect meters(tube.longest_stalactite) > tube.shape.height() - tube.water_depth
+  expect tube.longest_stalactite == before.longest_stalactite
+}
+
 fn is_flooded_and_bare(survey: Survey) -> Bool {
   survey.water_depth == survey.shape.height() and survey.longest_stalactite == 0
 }

@@ -21,6 +21,13 @@ pub fn open_world(has_touch: Bool = false) -> BrowserTab {
   tab
 }
 
+// The first rock after one frame, in year 150, in a laptop's window. At 1×, a second is 600 years.
+pub fn open_on_laptop() -> BrowserTab {
+  tab = open_world()
+  resize(tab, 1280, 760)
+  tab
+}
+
 // The first rock, left alone to year 100,000 and paused.
 pub fn open_finished_cave(has_touch: Bool) -> BrowserTab {
   tab = open_world(has_touch)

@@ -38,6 +38,14 @@ test "the first rock's upright tubes have water up to the water table, and air a
   expect shaft.kind == :shaft and shaft.water_depth == 0.0
 }
 
+test "an upright tube that's partly under water has a stream, and isn't said to be flooded" {
+  set_time_limit(3m)
+  tube = survey_at(vec2(194.6, 13.3), left_alone(27, 100_000, fps: 4))
+  expect tube.kind == :tube and tube.size() == "4.2 m across"
+  expect tube.water_depth.to_fixed(1) == "2.9"
+  expect tube.condition() == "A stream of 200% of a sinkhole’s rain."
+}
+
 // The water table, as the rock is tinted by it. At a junction that's no more than damp, that's the
 // river or the water in the bed beneath.
 fn table_at(cave: Cave, junction: Size) -> F32 {

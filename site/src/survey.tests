@@ -1,3 +1,5 @@
+import ./playing { left_alone, survey_at }
+
 const along = Joint { a: 0, b: 1, course: :along, length: 3.0, opening: 0.04 }
 
 fn shape_of(radius: F64, slot_depth: F64) -> Shape {
@@ -41,3 +43,10 @@ test "a survey gives a passage's size, and says what the water is doing" {
 }
 
 expect Survey.near(vec2(100, 50), Cave.new(1), Logbook.new(Cave.new(1))) is none
+
+test "the smallest flow is rounded up to 1%" {
+  set_time_limit(3m)
+  fissure = survey_at(vec2(55.7, 12.8), left_alone(3, 100_000, fps: 4))
+  expect fissure.kind == :fissure and 0.0 < fissure.stream < 0.001
+  expect fissure.condition() == "Flooded, with 1% of a sinkhole’s rain."
+}

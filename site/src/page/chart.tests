@@ -1,9 +1,9 @@
 import shading { vec2 }
 import test_tabs { BrowserTab, css, role, wait }
 import ../looking {
-  click_at, color_at, drag, draw, holds, middle, open_chart, open_finished_cave, open_world,
-  picture_of, pixel_in, point_at, point_at_chart, resize, scale_of, totals, touch_at, wateriness,
-  windows,
+  click_at, color_at, drag, draw, holds, middle, open_chart, open_finished_cave, open_on_laptop,
+  open_world, picture_of, pixel_in, point_at, point_at_chart, resize, scale_of, totals, touch_at,
+  wateriness, windows,
 }
 import ../playing { first_sinkholes, top_tube }
 import ../world { World }
@@ -134,7 +134,7 @@ test "a click on the chart shows that year's cave, totals, caption, bars and not
     and second.starts_with("Abandoned since year 3")
   expect tab.texts(css(".level")) == ["Level 1"] and wateriness(color_at(tab, second_river)) > 60
   (present, line) = (totals(tab), tab.attribute(css(".river"), "d"))
-  years = tab.attribute(css(".plot"), "aria-valuemax")?.to_float() else 0.0
+  years = present_year(tab)?.to_float() else 0.0
 
   point_at_chart(tab, 20_300.0 / years)
   tab.pointer_down()
@@ -211,6 +211,31 @@ test "the keys step between moments, and don't move the view" {
   tab.click("History")
   press(tab, "home")
   expect totals(tab) == present
+}
+
+fn present_year(tab: BrowserTab) -> Text? { tab.attribute(css(".plot"), "aria-valuemax") }
+
+test "Up and Down step too, but not with Ctrl or Alt, and a speed that's chosen waits for the present" {
+  set_time_limit(5m)
+  tab = open_on_laptop()
+  wait(20250ms)
+  tab.click("Pause")
+  tab.click("History")
+  expect present_year(tab) == "12300"
+  for (key, year) in [
+    ("home", "0"), ("up", "1,000"), ("up", "2,000"), ("down", "1,000"), ("ctrl+right", "1,000"),
+    ("alt+up", "1,000"),
+  ] {
+    press(tab, key)
+    expect tab.is_visible("Looking back at year {year}") and totals(tab)[0] == year
+  }
+
+  tab.click("3×")
+  wait(5s)
+  expect totals(tab)[0] == "1,000" and present_year(tab) == "12300"
+  tab.click("Back to now")
+  wait(5s)
+  expect totals(tab)[0] == "21,000" and present_year(tab) == "21300"
 }
 
 test "whatever is done in the past, the cave goes on from the middle of a drop as if nobody had looked" {

@@ -1,9 +1,14 @@
+import shading { vec2 }
 import test_tabs { BrowserTab, css, wait }
-import ../looking { open_finished_cave, open_world, resize, windows }
+import ../looking {
+  drag, open_finished_cave, open_on_laptop, open_world, point_at, resize, totals, windows,
+}
+import ../playing { top_tube }
 
 with test_tabs
 
 const ground_hint = "Click the ground for a sinkhole"
+const lamp_hint = "Point the lamp into a passage, and scroll to zoom"
 
 fn expect_heading_clear(tab: BrowserTab) {
   if tab.count(css(".hint")) == 0 { return }
@@ -52,4 +57,37 @@ test "in any window, and wherever the view is moved, no hint overlaps the headin
   }
 
   expect tab.count(css(".hint")) == 3
+}
+
+test "the river's hint only beckons once a level is grown, and if there's room for another" {
+  set_time_limit(5m)
+  (height, has_room) = each((F32(23), true), (F32(20), false))
+  tab = open_on_laptop()
+  drag(tab, vec2(230, 80), vec2(230, height))
+  wait(40s)
+  expect totals(tab)[0] == "24,000" and tab.is_visible("Drag the river down")
+  expect tab.count(css(".handle.urgent")) == 0
+  wait(20s)
+  expect totals(tab)[0] == "36,000" and tab.is_visible("Drag the river down")
+  expect tab.count(css(".handle.urgent")) == if has_room { 1 } else { 0 }
+}
+
+test "the lamp's hint comes with the second level, and goes for good once a passage is lit" {
+  set_time_limit(5m)
+  tab = open_on_laptop()
+  wait(50s)
+  expect totals(tab)[0] == "30,000" and not tab.is_visible(lamp_hint)
+  wait(10s)
+  expect totals(tab)[0] == "36,000" and tab.is_visible(lamp_hint)
+
+  tab.click("Pause")
+  point_at(tab, vec2(150, 10))
+  wait(250ms)
+  expect tab.count(css(".notebook")) == 0 and tab.is_visible(lamp_hint)
+  point_at(tab, top_tube)
+  wait(250ms)
+  expect tab.count(css(".notebook")) == 1 and not tab.is_visible(lamp_hint)
+  tab.hover("Pause")
+  wait(250ms)
+  expect tab.count(css(".notebook")) == 0 and not tab.is_visible(lamp_hint)
 }
