@@ -3,7 +3,7 @@ import shading { Vec2, vec2 }
 import ./cave { Cave }
 import ./land/network { Joint }
 import ./land/shape { Shape }
-import ./lines { distance_to_line, progress_along }
+import ./lines { distance_to_line }
 import ./logbook { Logbook, Opening }
 import ./report { passable_width }
 import ./surfaces
@@ -36,21 +36,11 @@ pub fn Survey.near(place: Vec2, cave: Cave, logbook: Logbook) -> Survey? {
   k = try nearest_passage(place, cave)
   (joint, form) = (cave.network.joints[k], cave.channels.joints[k].shape)
   stream = F64(logbook.water[k]) / F64(full_stream)
-  levels = surfaces.levels(cave, k, F32(stream))
-  (from, to) = (cave.network.junctions[joint.a], cave.network.junctions[joint.b])
-  var depth = F64(levels.at(0.5)) - (F64(from.y + to.y) / 2.0 + form.floor())
-
-  // An upright passage can be dry halfway along, and yet under water at the lamp.
-  if joint.course == :across {
-    lamp_height = max(place.y, to.y + F32(form.center - form.radius))
-    depth = max(depth, F64(levels.at(progress_along(place, from, to)) - lamp_height))
-  }
-
   Survey {
     kind: kind_of(joint, form),
     shape: form,
     stream,
-    water_depth: depth.clamp(0.0, form.height()),
+    water_depth: surfaces.depth_in_section(cave, k, F32(stream), lamp: place),
     opening: logbook.openings[k],
     abandoned_since: logbook.abandoned_since[k],
     longest_stalactite: logbook.stalactites[k],

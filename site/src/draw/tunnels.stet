@@ -5,7 +5,7 @@ import ../land/network { Network, is_on_cliff }
 import ../land/shape { Shape }
 import ../lines { distance_to_line, progress_along }
 import ../streams { Stream }
-import ../surfaces { Levels, least_stream }
+import ../surfaces { Waterline, least_stream }
 import ../water/chemistry { full_stream }
 import ../world { World }
 import ./hollows { Hollow, margin }
@@ -23,7 +23,7 @@ pub data Tunnel {
   slot_width: F32,
   slot_depth: F32,
   slot_lift: F32,
-  levels: Levels,
+  waterline: Waterline,
   stream: F32,
   acidity: F32,
   has_stream: Bool = false,
@@ -33,8 +33,8 @@ pub fn of(world: World) -> List<Tunnel> {
   var tunnels = List<Tunnel>()
   for k, channel in world.cave.channels.joints {
     if channel.width <= 0.2 { continue }
-    levels = surfaces.levels(world.cave, k, world.streams[k].water)
-    var tunnel = Tunnel.new(world.cave.network, k, channel.shape, levels, world.streams[k])
+    waterline = Waterline.new(world.cave, k, world.streams[k].water)
+    var tunnel = Tunnel.new(world.cave.network, k, channel.shape, waterline, world.streams[k])
     water = (F64(tunnel.stream) * F64(full_stream)).to_int_clamped()
     tunnel.has_stream =
       tunnel.stream >= least_stream and not world.cave.rock.passages[k].is_abandoned(water)
@@ -44,7 +44,13 @@ pub fn of(world: World) -> List<Tunnel> {
   tunnels
 }
 
-fn Tunnel.new(network: Network, k: Size, shape: Shape, levels: Levels, stream: Stream) -> Tunnel {
+fn Tunnel.new(
+  network: Network,
+  k: Size,
+  shape: Shape,
+  waterline: Waterline,
+  stream: Stream,
+) -> Tunnel {
   joint = network.joints[k]
   lift = vec2(0, F32(shape.center))
 
@@ -59,7 +65,7 @@ fn Tunnel.new(network: Network, k: Size, shape: Shape, levels: Levels, stream: S
     slot_width: F32(shape.slot_width),
     slot_depth: F32(shape.slot_depth),
     slot_lift: F32(shape.slot_center - shape.center),
-    levels,
+    waterline,
     stream: stream.water,
     acidity: stream.acidity(),
   }
@@ -83,15 +89,16 @@ pub fn Tunnel.map_at(self, at: Vec2) -> Rgba {
   slot_recess = min(sqrt(max(in_slot, 0)), @slot_width * (0.3 + ribs * 0.3))
   recess = max(sqrt(max(radius * radius - off_center * off_center, 0)), slot_recess)
 
-  underwater = min(@water_level(at) - at.y, inside * 2 + 0.5)
+  // With no water, it's as far from any as the map can say.
+  surface = @waterline.height_at(progress_along(at, @from, @to), @past_ends(at))
+  underwater = if surface is some(height) { min(height - at.y, inside * 2 + 0.5) } else { -margin }
   acidity = @acidity * smoothstep(0, 0.15, @stream) * saturate(underwater + 1)
   Hollow { inside, recess, underwater, acidity }.to_texel()
 }
 
-// A tube's round ends reach into its neighbors. Its stream spills away there, but a pool doesn't.
-fn Tunnel.water_level(self, at: Vec2) -> F32 {
-  past_ends = if @is_shaft { 0 } else { max(max(@from.x - at.x, at.x - @to.x), 0) }
-  max(mix(@levels.ends.x, @levels.ends.y, progress_along(at, @from, @to)) - past_ends, @levels.pool)
+// How far a place is beyond the ends of a passage that runs along the beds.
+fn Tunnel.past_ends(self, at: Vec2) -> F32 {
+  if @is_shaft { 0 } else { max(max(@from.x - at.x, at.x - @to.x), 0) }
 }
 
 fn Tunnel.inside_slot(self, at: Vec2) -> F32 {

@@ -12,7 +12,7 @@ fn grown(network: Network, k: Size, tube: Int, canyon: Int) -> Tunnel? {
   joint = network.joints[k]
   :limestone(fullest) = shape.wall_of(joint) else return none
   passage = Passage { tube: fullest.tube * tube / 10, canyon: fullest.canyon * canyon / 10 }
-  Tunnel.new(network, k, Shape.new(joint, passage), Levels {}, Stream {})
+  Tunnel.new(network, k, Shape.new(joint, passage), Waterline {}, Stream {})
 }
 
 // The joints that start near a lens, and a grid of places around each.
