@@ -113,7 +113,7 @@ main:has(.history) h1 { position: absolute; opacity: 0; }
 .river { stroke: #4aa8f0; stroke-width: 2; }
 .picked { stroke: #62dcc0; stroke-width: 2; }
 .digit { visibility: hidden; }
-.dot { translate: -50% -50%; width: 8px; height: 8px; border-radius: 50%; background: #e9d6b4; }
+.dot { translate: -50% -50%; border-radius: 50%; background: #e9d6b4; }
 .mark { text-shadow: 0 0 2px #0b0a10, 0 0 2px #0b0a10; text-align: center; color: #e9d6b4; }
 .mark small { display: block; color: #b3a79f; }
 .mark.low small { display: inline; }
@@ -189,7 +189,7 @@ main:has(.berth.left) header { opacity: 0; }
   .corner p { margin-block: 0; }
 }
 @media (max-height: 520px) {
-  .berth.corner { max-width: calc(50vw - 12.5vh - 2px); }
+  .berth.corner { max-width: calc(50vw - 100vh * var(--lamp-reach) - 2px); }
 }
 
 /* With the chart open, it's smaller still. */

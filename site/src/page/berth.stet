@@ -13,18 +13,47 @@ const beside_height: F32 = 288
 const above_height: F32 = 136
 const above_share_of_width: F32 = 0.2
 
+// The notebook keeps this far from the lamp, as a share of the picture's shorter side. At the most
+// zoom, that still holds the largest tube.
+pub const lamp_reach = 0.125
+
+// The notebook is against the right edge unless `is_at_left`. `top` and `most_width` are in pixels.
+pub data Placement { berth: Berth, is_at_left: Bool, top: Int, most_width: F32? }
+
+// `size` is the notebook's, as it was last drawn.
+pub fn Placement.new(size: Area, camera: Camera, lamp: Lamp, is_chart_open: Bool) -> Placement {
+  berth = Berth.new(camera, is_chart_open)
+  home = Area { ..size, x: pixels(F64(camera.window.x)) - size.width }
+  place = if berth.is_off_slice(camera) { home } else { dodge(home, around_lamp(camera, lamp)) }
+  Placement {
+    berth,
+    is_at_left: place.x < home.x,
+    top: place.y,
+    most_width: if berth == :beside { camera.margins().x } else { none },
+  }
+}
+
 // This goes by the window alone, so the notebook doesn't jump about as its words change.
-pub fn Berth.new(camera: Camera, is_chart_open: Bool) -> Berth {
+fn Berth.new(camera: Camera, is_chart_open: Bool) -> Berth {
   if not is_chart_open { return :corner }
   (margins, window) = (camera.margins(), camera.window)
   if margins.x >= beside_width and window.y >= beside_height { return :beside }
   if margins.y >= max(above_height, window.x * above_share_of_width) { :above } else { :docked }
 }
 
-// The lamp and the passage around it. At the most zoom, this still holds the largest tube.
-pub fn around_lamp(camera: Camera, lamp: Lamp) -> Area {
-  (at, reach) =
-    (camera.pixel_of(lamp.at).to_f64(), F64(min(camera.window.x, camera.window.y)) / 8.0)
+// The lamp is always in the slice, so a notebook that's off the slice has nothing to dodge.
+fn Berth.is_off_slice(self, camera: Camera) -> Bool {
+  match self {
+    :corner => false
+    :beside | :above => camera.zoom.scale == 1.0
+    :docked => true
+  }
+}
+
+// The lamp and the passage around it.
+fn around_lamp(camera: Camera, lamp: Lamp) -> Area {
+  at = camera.pixel_of(lamp.at).to_f64()
+  reach = F64(min(camera.window.x, camera.window.y)) * lamp_reach
   Area {
     x: pixels(at.x - reach),
     y: pixels(at.y - reach),
@@ -34,7 +63,7 @@ pub fn around_lamp(camera: Camera, lamp: Lamp) -> Area {
 }
 
 // Moves the notebook out of the lamp's way, to the left edge or else to just beneath the lamp.
-pub fn dodge(notebook: Area, lamp: Area) -> Area {
+fn dodge(notebook: Area, lamp: Area) -> Area {
   claim not result.overlaps(lamp)
   claim result.width == notebook.width and result.height == notebook.height
   claim if not notebook.overlaps(lamp) { result == notebook }

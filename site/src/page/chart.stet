@@ -1,13 +1,12 @@
 // The chart of the river's height against the years, and the bars of rock removed beside it.
 import page { Rect }
 import ../bands { band_height, highest_height, lowest_height }
-import ../history { Gauging }
 import ../land/shape { units_per_cubic_meter }
 import ../session
 import ../timeline { Timeline }
-import ./area { Area, pixels }
+import ./area { Area }
 import ./gauge { Gauge }
-import ./marks { Mark, labels_of }
+import ./marks { Mark, dot_size, is_low, labels_of }
 
 // Both drawings are 100 wide and 100 high, and are stretched to fit.
 fn x_of(year: Int, timeline: Timeline) -> F64 { timeline.place_of(year) * 100.0 }
@@ -86,10 +85,16 @@ view Marks() {
       class="dot"
       style.left="{x_of(level.year, @timeline)}%"
       style.top="{y_of(level.river)}%"
+      style.width="{dot_size}px"
+      style.height="{dot_size}px"
     ></span>
   }
   if @plot_box is some(plot) and @digit_box is some(digit) {
-    marks = @timeline.levels.map(level => mark_of(level, @timeline, plot, digit))
+    marks = @timeline.levels.map(level => {
+      x = x_of(level.year, @timeline) / 100.0 * plot.width
+      y = y_of(level.river) / 100.0 * plot.height
+      Mark.new(level, x, y, digit)
+    })
     for number, label in labels_of(marks, Area.size_of(plot), Area.size_of(digit)) key number {
       level = @timeline.levels[number]
       <span
@@ -106,23 +111,6 @@ view Marks() {
         }
       </span>
     }
-  }
-}
-
-// There's only room for one line under a level that's this low.
-fn is_low(level: Gauging) -> Bool { level.river < 30.0 }
-
-fn mark_of(level: Gauging, timeline: Timeline, plot: Rect, digit: Rect) -> Mark {
-  (x, y) =
-    (x_of(level.year, timeline) / 100.0 * plot.width, y_of(level.river) / 100.0 * plot.height)
-
-  // These are counted in digits. A comma, a space and an "l" are each about half of one.
-  (name, year) = (6.0, F64("{level.year}".size + level.year.with_commas().size) / 2.0)
-  (digits, lines) = if is_low(level) { (name + 0.5 + year, 1.0) } else { (max(name, year), 2.0) }
-  Mark {
-    dot: Area { x: pixels(x - 4.5), y: pixels(y - 4.5), width: 8, height: 8 },
-    width: pixels(digits * digit.width),
-    height: pixels(lines * digit.height),
   }
 }
 

@@ -1,11 +1,40 @@
-// Where the chart's levels are labeled. Places are in pixels from the top left of the plot.
-import ./area { Area }
+// How large the labels of the chart's levels are, and where they go. Places are in pixels from the
+// top left of the plot.
+import page { Rect }
+import ../history { Gauging }
+import ./area { Area, pixels }
+
+pub const dot_size = 8
 
 // A label can hang this far below the plot before it meets the years.
 const overhang = 3
 
 // A level's dot, and the size of its name and year.
 pub data Mark { dot: Area, width: Int, height: Int }
+
+// There's only room for one line under a level that's this low.
+pub fn is_low(level: Gauging) -> Bool { level.river < 30.0 }
+
+// `x` and `y` are the middle of the dot, and `digit` is the size of one digit.
+pub fn Mark.new(level: Gauging, x: F64, y: F64, digit: Rect) -> Mark {
+  // `pixels` rounds up, so half a pixel more brings the dot's corner to the nearest one.
+  to_corner = F64(dot_size) / 2.0 + 0.5
+
+  // These are counted in digits. A comma, a space and an "l" are each about half of one, so
+  // "Level 1" is six.
+  (name, year) = (6.0, F64("{level.year}".size + level.year.with_commas().size) / 2.0)
+  (digits, lines) = if is_low(level) { (name + 0.5 + year, 1.0) } else { (max(name, year), 2.0) }
+  Mark {
+    dot: Area {
+      x: pixels(x - to_corner),
+      y: pixels(y - to_corner),
+      width: dot_size,
+      height: dot_size,
+    },
+    width: pixels(digits * digit.width),
+    height: pixels(lines * digit.height),
+  }
+}
 
 // One that isn't full has only the level's number.
 pub data Label { area: Area, is_full: Bool }

@@ -4,28 +4,23 @@ import ../dripstone { stalagmite_share, thickness }
 import ../land/shape { Shape }
 import ../session
 import ../survey { Survey }
-import ./area { Area, pixels }
-import ./berth { Berth, around_lamp, dodge }
+import ./area { Area }
+import ./berth { Placement, lamp_reach }
 import ./gauge { Gauge }
 
 pub view Notebook(survey: Survey) {
   var box: Rect? = none
 
-  live camera = session.camera
-  live berth = Berth.new(@camera, session.is_chart_open)
   live size = @box.map(Area.size_of) else Area {}
-  live home = Area { ..@size, x: pixels(F64(@camera.window.x)) - @size.width }
-
-  // While the whole slice is in view over the chart, the lamp is in that, and the berth is outside.
-  live is_clear = @berth == :docked or (@berth != :corner and @camera.zoom.scale == 1.0)
-  live place = if @is_clear { @home } else { dodge(@home, around_lamp(@camera, session.lamp)) }
+  live placement = Placement.new(@size, session.camera, session.lamp, session.is_chart_open)
 
   <Gauge selector=".berth" rect={edit @box}/>
   <div
-    class="berth {@berth.name}"
-    class.left={@place.x < @home.x}
-    style.top="{@place.y}px"
-    style.max-width={if @berth == :beside { "{@camera.margins().x}px" } else { none }}
+    class="berth {@placement.berth.name}"
+    class.left={@placement.is_at_left}
+    style.top="{@placement.top}px"
+    style.max-width={if @placement.most_width is some(width) { "{width}px" } else { none }}
+    style.--lamp-reach="{lamp_reach}"
   >
     <Notes survey={survey}/>
   </div>
