@@ -37,7 +37,15 @@ test "however the cave is played with, each moment shows just what was there in 
   }
 }
 
-test "the first rock's history has the years, the totals and the notes that the ticket gives" {
+test "at four frames a second, the first rock's totals and its levels' years are exactly these" {
+  set_time_limit(3m)
+  world = left_alone(3, 100_200, fps: 4)
+  report = Report.new(world)
+  expect report.passage_length == 1931 and report.rock_removed == 12_840
+  expect Timeline.new(world).levels.map(level => level.year) == [10_650, 33_400, 56_200, 79_750]
+}
+
+test "the first rock's history has its levels, its river's course, and early totals and notes" {
   set_time_limit(3m)
   var world = left_alone(3, 100_000, fps: 12)
   [first, second, third, fourth] = level_years(world.history) else panic("there are four levels")

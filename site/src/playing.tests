@@ -58,6 +58,10 @@ pub fn step(edit world: World) {
   run_to_year(edit world, world.story.years + 1, :held, fps: 12)
 }
 
+pub fn sinkhole_places(world: World) -> List<F32> {
+  world.cave.boundary.sinkholes.map(junction => world.cave.network.junctions[junction].x)
+}
+
 pub fn tap_ground(edit world: World, x: F32) {
   world.obey(:tap(vec2(x, world.cave.network.strata.ground_height(x))))
 }

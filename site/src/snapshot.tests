@@ -1,3 +1,5 @@
+// This helper is for dripstone.tests. It's here because it sets a snapshot's heads, which only
+// snapshot.stet and its own tests may do. Snapshots themselves are tested in history.tests.
 import ./cave { Cave }
 
 // A copy of a cave whose water is `air` meters under a joint's roof, at one of the joint's ends.

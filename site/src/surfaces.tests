@@ -1,10 +1,8 @@
 import random
+import ./draw/hollows { margin }
 import ./draw/tunnels { Tunnel }
 import ./land/network { column_count }
 import ./playing { left_alone, meddle, run_frame, run_to_year, step, survey_at }
-import ./draw/hollows { margin }
-import ./report { Report }
-import ./timeline { Timeline }
 import ./survey { Survey }
 import ./world { World }
 
@@ -29,9 +27,6 @@ test "the first rock's upright tubes have water up to the water table, and air a
   expect_full(world.in_year(20_000), vec2(146.1, 78.3), "Flooded, with 5% of a sinkhole’s rain.")
 
   run_to_year(edit world, 100_200, :wild, fps: 4)
-  report = Report.new(world)
-  expect report.passage_length == 1931 and report.rock_removed == 12_840
-  expect Timeline.new(world).levels.map(level => level.year) == [10_650, 33_400, 56_200, 79_750]
   expect_full(world, vec2(28.1, 12.9), "Abandoned, so it keeps its shape.")
   expect is_drawn_wet(world, vec2(28, 14)) and not is_drawn_wet(world, vec2(28, 14.3))
   shaft = survey_at(vec2(28.4, 15.8), world)

@@ -2,11 +2,12 @@ import shading { vec2 }
 import test_tabs { BrowserTab, css, role, wait }
 import ../looking {
   click_at, color_at, drag, draw, holds, middle, open_chart, open_finished_cave, open_on_laptop,
-  open_world, picture_of, pixel_in, point_at, point_at_chart, resize, scale_of, totals, touch_at,
-  wateriness, windows,
+  open_world, picture_of, point_at, point_at_chart, resize, scale_of, totals, touch_at, wateriness,
+  windows,
 }
 import ../playing { first_sinkholes, top_tube }
 import ../world { World }
+import ./notebook { expect_cave_seen }
 
 with test_tabs
 
@@ -36,25 +37,16 @@ test "History opens and closes a chart of the river, its levels and the rock rem
   expect tab.count(css(".history")) == 0
 }
 
-// Resizes the window, and lights the first rock's top tube.
-fn expect_cave_uncovered(tab: BrowserTab, width: Int, height: Int) {
-  tab.resize(width, height)
-  wait(250ms)
+// The chart leaves most of the window to the picture, and most of its own width to the plot.
+fn expect_chart_fits(tab: BrowserTab, width: Int, height: Int) {
   (picture, chart) = (picture_of(tab), tab.bounding_box(css(".history")))
   controls = tab.bounding_box(css(".controls"))
   expect picture.y + picture.height <= chart.y + 0.5 and picture.height > F64(height) / 2.0
   expect chart.x + chart.width <= F64(width) and controls.y + controls.height <= F64(height)
   expect tab.bounding_box(css(".plot")).width * 0.75 >= chart.width / 2.0
-
-  point_at(tab, top_tube)
-  wait(250ms)
-  expect tab.texts(css(".notebook h2")) == ["Tube"]
-  notebook = tab.bounding_box(css(".notebook"))
-  (cliff, ground) = pixel_in(picture, vec2(204, 106))
-  expect notebook.y + notebook.height < ground
-    or notebook.x > cliff
-    or not notebook.overlaps(picture)
 }
+
+const common_windows = [(320, 640), (360, 640), (390, 800), (844, 390), (1280, 720)]
 
 test "with the chart open, nothing covers the cave, even on a phone with the notebook out" {
   set_time_limit(5m)
@@ -63,8 +55,11 @@ test "with the chart open, nothing covers the cave, even on a phone with the not
   wait(8s)
   tab.click("Pause")
   tab.click("History")
-  for (width, height) in [(320, 640), (360, 640), (390, 800), (844, 390), (1280, 720)] {
-    expect_cave_uncovered(tab, width, height)
+  for (width, height) in common_windows {
+    resize(tab, width, height)
+    expect_chart_fits(tab, width, height)
+    expect_cave_seen(tab, has_touch: false, place: top_tube)
+    expect tab.texts(css(".notebook h2")) == ["Tube"]
   }
 }
 
@@ -89,14 +84,16 @@ test "in year 100,000 the bars' title has its own place, and the fullest noteboo
   wait(55750ms)
   tab.click("Pause")
   tab.click("History")
-  for (width, height) in [(320, 640), (360, 640), (390, 800), (844, 390), (1280, 720)] {
-    expect_cave_uncovered(tab, width, height)
+  for (width, height) in common_windows {
+    resize(tab, width, height)
+    expect_chart_fits(tab, width, height)
+    expect_cave_seen(tab, has_touch: false, place: top_tube)
+    expect tab.texts(css(".notebook h2")) == ["Tube"]
     expect tab.count(css(".date")) == 2 and tab.count(css(".dripstone")) == 1
   }
 
   for (width, height) in [(1280, 760), (390, 800), (844, 390), (320, 640), (701, 700), (568, 320)] {
-    tab.resize(width, height)
-    wait(250ms)
+    resize(tab, width, height)
     expect_title_apart(tab)
     press(tab, "left")
     expect tab.is_visible("Back to now")

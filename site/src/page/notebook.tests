@@ -29,8 +29,9 @@ fn expect_lamp_seen(tab: BrowserTab, x: F64, y: F64, room: F64) {
   for line in lines { expect holds(notebook, line) and line.height >= 10.0 }
 }
 
-// Touches or points at a place, with no zoom.
-fn expect_cave_seen(tab: BrowserTab, has_touch: Bool, place: Vec2) {
+// Touches or points at a place, with no zoom. The notebook leaves the lamp in sight, and with the
+// chart open the whole slice.
+pub fn expect_cave_seen(tab: BrowserTab, has_touch: Bool, place: Vec2) {
   picture = picture_of(tab)
   (x, y) = pixel_in(picture, place)
   if has_touch { touch_at(tab, place) } else { point_at(tab, place) }
@@ -39,10 +40,9 @@ fn expect_cave_seen(tab: BrowserTab, has_touch: Bool, place: Vec2) {
   expect_lamp_seen(tab, x, y, 10.0 * scale_of(picture))
   if tab.count(css(".history")) == 0 { return }
 
-  // This has the trees above the slice, and the valley beside it.
-  ((left, top), (right, bottom)) =
-    (pixel_in(picture, vec2(-8, 120)), pixel_in(picture, vec2(264, -14)))
-  slice = BoundingBox { x: left, y: top, width: right - left, height: bottom - top - 0.01 }
+  // This has the trees above the slice, the valley beside it, and the picture's lower left corner.
+  (right, top) = pixel_in(picture, vec2(264, 120))
+  slice = BoundingBox { x: 0.0, y: top, width: right, height: picture.height - top - 0.01 }
   expect not tab.bounding_box(css(".notebook")).overlaps(slice)
 }
 
