@@ -18,7 +18,9 @@ pub data Report {
   acid_spent: Int = 0,
 }
 
-pub fn Report.new(world: World) -> Report {
+// The present's years are rounded down, since they pass too fast to read. A moment's are exact, as
+// they are in the chart.
+pub fn Report.new(world: World, is_past: Bool = false) -> Report {
   claim result.rock_removed == result.acid_spent
 
   var length = 0.0
@@ -28,7 +30,7 @@ pub fn Report.new(world: World) -> Report {
 
   Report {
     chapter: world.story.chapter(world.cave),
-    years: world.story.years / 500 * 500,
+    years: if is_past { world.story.years } else { world.story.years / 500 * 500 },
     levels: world.story.levels,
     river: world.cave.boundary.river,
     passage_length: length.round().to_int_clamped(),

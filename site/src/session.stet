@@ -177,12 +177,8 @@ pub fn run_frame(edit world: World, edit past: World?, window: Vec2, seconds: F6
 
   @camera.window = window
   if @picked_year is some(year) {
-    time = (past?.time else world.time) + seconds
-    var then = past.take() else world.in_year(year)
-    if then.story.years != year { then = world.in_year(year) }
-    then.set_time(time)
+    then = look_back(world, year, edit past, seconds)
     show(then, seconds)
-    @report.years = year
     past = then
   } else {
     past = none
@@ -192,6 +188,16 @@ pub fn run_frame(edit world: World, edit past: World?, window: Vec2, seconds: F6
 
   @timeline = Timeline.new(world)
   if @is_chart_open { @bar_scale = bands.rock_removed(world.cave).max() else 0 }
+}
+
+// The world as it was in a year. That's slow to rebuild, so the last frame's `past` is used again
+// if it's of the same year. Its clock runs on from that frame's, so the rain doesn't jump.
+fn look_back(world: World, year: Int, edit past: World?, seconds: F64) -> World {
+  time = (past?.time else world.time) + seconds
+  var then = past.take() else world.in_year(year)
+  if then.story.years != year { then = world.in_year(year) }
+  then.set_time(time)
+  then
 }
 
 fn carry_on(edit world: World, seconds: F64) {
@@ -205,7 +211,7 @@ fn carry_on(edit world: World, seconds: F64) {
 }
 
 fn show(world: World, seconds: F64) {
-  @report = Report.new(world)
+  @report = Report.new(world, is_past: @is_looking_back)
   if @is_chart_open { @bars = bands.rock_removed(world.cave) }
   follow_pointer(world, seconds)
 }
