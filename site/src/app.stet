@@ -9,7 +9,12 @@ import ./page/controls { Controls, ZoomButtons }
 import ./page/heading { Heading, Totals }
 import ./page/labels { Labels }
 import ./page/notebook { Notebook }
-import ./session
+import ./session/frame
+import ./session/lookback
+import ./session/pointer
+import ./session/readings
+import ./session/requests
+import ./session/viewpoint
 import ./world { World }
 
 // A hidden tab gets no frames, so the world never makes up for a longer gap than this.
@@ -34,9 +39,9 @@ task find_gpu {
 // The world waits while there's no GPU, and then carries on where it was.
 task play {
   run while @screen is some(canvas)
-  restart on session.seed
+  restart on requests.seed
 
-  var world = World.new(session.seed), past: World? = none
+  var world = World.new(requests.seed), past: World? = none
   var last_frame = await Window.next_frame()
   loop {
     now = await Window.next_frame()
@@ -45,30 +50,26 @@ task play {
 
     graphics.resize_to_display(canvas, most_pixels: 2_400_000)
     window = vec2(F32(max(canvas.client_width, 1)), F32(max(canvas.client_height, 1)))
-    session.run_frame(edit world, edit past, window, seconds)
-    picture.draw(past else world, session.camera, session.lamp, canvas)
+    frame.run(edit world, edit past, window, seconds)
+    picture.draw(past else world, viewpoint.camera, readings.lamp, canvas)
   }
 }
 
 view Page() {
-  <main
-    class="dark"
-    class.past={session.is_looking_back}
-    on.keydown={session.press_chart_key(event)}
-  >
+  <main class="dark" class.past={lookback.is_looking_back} on.keydown={lookback.press_key(event)}>
     <canvas
       role="img"
       aria-label="A slice through layered limestone beside a river, where rain is dissolving a cave."
-      class={session.region.name}
+      class={readings.region.name}
       on.mount={@screen = element}
-      on.pointerdown={session.press(event)}
-      on.pointermove={session.move(event)}
-      on.pointerup={session.lift(event)}
-      on.pointercancel={session.cancel(event)}
-      on.pointerleave={session.leave(event)}
-      on.wheel={session.turn_wheel(event)}
+      on.pointerdown={pointer.press(event)}
+      on.pointermove={pointer.move(event)}
+      on.pointerup={pointer.lift(event)}
+      on.pointercancel={pointer.cancel(event)}
+      on.pointerleave={pointer.leave(event)}
+      on.wheel={viewpoint.turn_wheel(event)}
       tabindex="0"
-      on.keydown={session.press_key(event)}
+      on.keydown={viewpoint.press_key(event)}
     ></canvas>
     if @has_gpu == false { <p role="alert">"This page needs WebGPU."</p> } else { <Overlay/> }
   </main>
@@ -79,8 +80,8 @@ view Overlay() {
   <Heading/>
   <ZoomButtons/>
   <div class="strip">
-    if session.is_chart_open { <Chart/> }
-    if session.survey is some(survey) { <Notebook survey={survey}/> }
+    if lookback.is_chart_open { <Chart/> }
+    if readings.survey is some(survey) { <Notebook survey={survey}/> }
   </div>
   <footer><Totals/><Controls/></footer>
 }

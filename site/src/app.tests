@@ -19,7 +19,7 @@ with test_tabs
 // The same world as the page's, which says where to look. It's run in one long frame, which only
 // gives the page's cave while the river is still.
 fn twin_after(seconds: F64) -> World {
-  var twin = World.new(session.first_seed)
+  var twin = World.new(requests.first_seed)
   twin.advance(seconds)
   twin
 }
@@ -52,7 +52,7 @@ test "the first screen has sky, soil, limestone, shale, gravel and a river" {
   // A moment later, motes run along the top lens and cast a green glow on it.
   wait(250ms)
   draw(tab)
-  layers = Strata.new(session.first_seed)
+  layers = Strata.new(requests.first_seed)
 
   sky = color_at(tab, vec2(60, 135))
   expect sky.b > sky.r + 10
@@ -75,7 +75,7 @@ test "rain falls on the plateau, where trees stand dark against the sky" {
   tab = open_world()
   wait(1s)
   draw(tab)
-  layers = Strata.new(session.first_seed)
+  layers = Strata.new(requests.first_seed)
   crowns = List.filled_by(30, k => vec2(F32(k) + 40, layers.ground_height(F32(k) + 40) + 4))
   expect crowns.count(
     place => greenness(color_at(tab, place)) > 0 and brightness(color_at(tab, place)) < 50
@@ -364,7 +364,7 @@ test "left alone, the river cuts down and the cave gains a level" {
 
   // Passages now run right along the shale, and haven't taken any of it.
   draw(tab)
-  layers = Strata.new(session.first_seed)
+  layers = Strata.new(requests.first_seed)
   for lens in layers.lenses {
     for k in 1..8 {
       shale = color_at(tab, in_lens(layers, lens, F32(k) / 8))

@@ -2,7 +2,7 @@
 import page { Rect }
 import ../bands { band_height, highest_height, lowest_height }
 import ../land/shape { units_per_cubic_meter }
-import ../session
+import ../session/lookback
 import ../timeline { Timeline }
 import ./area { Area }
 import ./gauge { Gauge }
@@ -18,9 +18,9 @@ fn y_of(height: F64) -> F64 {
 pub view Chart() {
   <section class="history" aria-label="The cave’s history">
     <div class="when">
-      if session.picked_year is some(year) {
+      if lookback.picked_year is some(year) {
         <p>"Looking back at year {year.with_commas()}"</p>
-        <button class="small primary" on.click={session.back_to_now()}>"Back to now"</button>
+        <button class="small primary" on.click={lookback.back_to_now()}>"Back to now"</button>
       } else {
         <p>"The river’s height over the years. Click to look back."</p>
       }
@@ -35,7 +35,7 @@ pub view Chart() {
 }
 
 view Plot() {
-  live timeline = session.timeline
+  live timeline = lookback.timeline
 
   var is_held = false
 
@@ -46,13 +46,13 @@ view Plot() {
     aria-label="Year to look back at"
     aria-valuemin="0"
     aria-valuemax={@timeline.now.year}
-    aria-valuenow={session.picked_year else @timeline.now.year}
-    aria-valuetext={session.picked_year.map(year => "Year {year.with_commas()}") else "Now"}
+    aria-valuenow={lookback.picked_year else @timeline.now.year}
+    aria-valuetext={lookback.picked_year.map(year => "Year {year.with_commas()}") else "Now"}
     on.pointerdown={
       @is_held = event.button == 0
-      if @is_held { session.pick_moment(event.x / event.width) }
+      if @is_held { lookback.pick_moment(event.x / event.width) }
     }
-    on.pointermove={if @is_held { session.pick_moment(event.x / event.width) }}
+    on.pointermove={if @is_held { lookback.pick_moment(event.x / event.width) }}
     on.pointerup={@is_held = false}
     on.pointercancel={@is_held = false}
   >
@@ -62,7 +62,7 @@ view Plot() {
       }
       <Rules/>
       <path class="river" d={river_line(@timeline)}/>
-      if session.picked_year is some(year) {
+      if lookback.picked_year is some(year) {
         <path class="picked" d="M{x_of(year, @timeline)} 0V100"/>
       }
     </svg>
@@ -75,7 +75,7 @@ view Marks() {
   var plot_box: Rect? = none
   var digit_box: Rect? = none
 
-  live timeline = session.timeline
+  live timeline = lookback.timeline
 
   <span class="digit" aria-hidden="true">"0"</span>
   <Gauge selector=".plot" rect={edit @plot_box}/>
@@ -128,7 +128,7 @@ fn river_line(timeline: Timeline) -> Text {
 }
 
 view Years() {
-  live timeline = session.timeline
+  live timeline = lookback.timeline
 
   <div class="years" aria-hidden="true">
     for year in @timeline.ticks() {
@@ -141,11 +141,11 @@ view Years() {
 }
 
 view Bars() {
-  live longest = session.bars.max() else 0
+  live longest = lookback.bars.max() else 0
 
   <p class="longest">
     "Rock removed"
-    if @longest > 0 and session.bars.find(@longest) is some(band) {
+    if @longest > 0 and lookback.bars.find(@longest) is some(band) {
       <small>", most at {describe(band, @longest)}"</small>
     }
   </p>
@@ -157,13 +157,13 @@ view Bars() {
     aria-label="Rock removed in each 2 m band"
   >
     <Rules/>
-    for band, amount in session.bars key band {
+    for band, amount in lookback.bars key band {
       if amount == 0 { continue }
       top = y_of(F64(bands.floor_of(band) + band_height))
       <rect
         data-floor={bands.floor_of(band)}
         y={top}
-        width={F64(amount) / F64(session.bar_scale) * 100.0}
+        width={F64(amount) / F64(lookback.bar_scale) * 100.0}
         height={y_of(F64(bands.floor_of(band))) - top}
       >
         <title>{describe(band, amount)}</title>

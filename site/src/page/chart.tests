@@ -6,6 +6,7 @@ import ../looking {
   windows,
 }
 import ../playing { first_sinkholes, top_tube }
+import ../session/requests
 import ../world { World }
 import ./notebook { expect_cave_seen }
 
@@ -290,7 +291,7 @@ test "a moment keeps its own sinkholes, and New rock returns to the present with
   for x in first_sinkholes { click_at(tab, vec2(x, 110)) }
   wait(1s)
   draw(tab)
-  cave = World.new(session.first_seed).cave
+  cave = World.new(requests.first_seed).cave
   funnel = cave.network.junctions[cave.boundary.sinkholes[1]] + vec2(0, 2)
   expect tab.has_text(role(:status), "No water is getting in")
     and wateriness(color_at(tab, funnel)) < 0

@@ -1,10 +1,11 @@
 // The title, what's happening now, and the running totals.
-import ../session
+import ../session/readings
+import ../session/viewpoint
 
 pub view Heading() {
-  <header class.backed={session.camera.zoom.scale > 1.0}>
+  <header class.backed={viewpoint.camera.zoom.scale > 1.0}>
     <h1>"Caves Along the Joints"</h1>
-    <p role="status">{session.report.chapter.caption}</p>
+    <p role="status">{readings.report.chapter.caption}</p>
     <Key/>
   </header>
 }
@@ -19,7 +20,7 @@ view Key() {
 }
 
 pub view Totals() {
-  live report = session.report
+  live report = readings.report
 
   <dl class="totals">
     <div><dt>"Years"</dt><dd>{@report.years.with_commas()}</dd></div>

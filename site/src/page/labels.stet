@@ -5,7 +5,10 @@ import shading { Vec2, vec2 }
 import ../cave { lowest_river }
 import ../land/strata { cliff_x }
 import ../land/terraces
-import ../session
+import ../session/hints
+import ../session/lookback
+import ../session/readings
+import ../session/viewpoint
 import ./gauge { Gauge }
 
 pub view Labels() {
@@ -17,8 +20,8 @@ pub view Labels() {
 
 // A level is named on its terrace, once the river has moved out of the way.
 view LevelNames() {
-  for number, stand in session.report.levels key number {
-    if stand > session.report.river + 6.0 or session.report.river <= lowest_river {
+  for number, stand in readings.report.levels key number {
+    if stand > readings.report.river + 6.0 or readings.report.river <= lowest_river {
       <Pin at={vec2(terraces.edge_x(F32(stand)) + 1, F32(stand) - 8)} class="level">
         "Level {number + 1}"
       </Pin>
@@ -33,25 +36,25 @@ const heading_parts = ["h1", "header p", ".key", "header.backed"]
 view Hints() {
   var heading = List<Rect?>.filled(heading_parts.size, none)
 
-  live river = F32(session.report.river)
+  live river = F32(readings.report.river)
 
   for k, part in heading_parts key k { <Gauge selector={part} rect={edit @heading[k]}/> }
-  if session.report.river > lowest_river and not session.is_looking_back {
+  if readings.report.river > lowest_river and not lookback.is_looking_back {
     <Hint
       name="handle"
       at={vec2(cliff_x(@river) + 19, @river - 9)}
       heading={@heading}
-      is_urgent={session.report.chapter == :ripe}
+      is_urgent={readings.report.chapter == :ripe}
     >
       <Icon name={icons.chevrons_down}/>"Drag the river down"
     </Hint>
   }
-  if not session.has_tapped_ground and not session.is_looking_back {
+  if not hints.has_tapped_ground and not lookback.is_looking_back {
     <Hint name="ground" at={vec2(138, 119)} heading={@heading}>
       <Icon name={icons.mouse_pointer_click}/>"Click the ground for a sinkhole"
     </Hint>
   }
-  if session.report.levels.size > 1 and not session.has_surveyed {
+  if readings.report.levels.size > 1 and not hints.has_surveyed {
     <Hint name="lamp" at={vec2(115, 23)} heading={@heading}>
       <Icon name={icons.flashlight}/>"Point the lamp into a passage, and scroll to zoom"
     </Hint>
@@ -72,7 +75,7 @@ view Hint(name: Literal, at: Vec2, heading: [Rect?], is_urgent: Bool = false, ch
 }
 
 view Pin(at: Vec2, children: view(), ...span) {
-  live pixel = session.camera.pixel_of(at)
+  live pixel = viewpoint.camera.pixel_of(at)
 
   <span style.left="{@pixel.x}px" style.top="{@pixel.y}px" ...>children()</span>
 }

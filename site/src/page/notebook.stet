@@ -2,7 +2,9 @@
 import page { Rect }
 import ../dripstone { stalagmite_share, thickness }
 import ../land/shape { Shape }
-import ../session
+import ../session/lookback
+import ../session/readings
+import ../session/viewpoint
 import ../survey { Survey }
 import ./area { Area }
 import ./berth { Placement, lamp_reach }
@@ -12,7 +14,7 @@ pub view Notebook(survey: Survey) {
   var box: Rect? = none
 
   live size = @box.map(Area.size_of) else Area {}
-  live placement = Placement.new(@size, session.camera, session.lamp, session.is_chart_open)
+  live placement = Placement.new(@size, viewpoint.camera, readings.lamp, lookback.is_chart_open)
 
   <Gauge selector=".berth" rect={edit @box}/>
   <div

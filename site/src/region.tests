@@ -1,3 +1,4 @@
+import shading { vec2 }
 import ./land/strata { bed_count }
 
 // What's drawn at a place, if it's well away from any edge. This unfolds the beds, as shaders do.
