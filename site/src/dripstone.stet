@@ -2,8 +2,7 @@
 // millimeters.
 import ./cave { Cave }
 import ./land/network { Network }
-import ./land/shape { Shape }
-import ./report { passable_width }
+import ./land/shape { Shape, passable_width }
 import ./rules/rock { Passage }
 
 // A step is 50 years, so this is 1 cm in 500.

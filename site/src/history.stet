@@ -43,7 +43,7 @@ pub fn Moment.streams(self) -> List<Stream> {
   List.filled_by(@water.size, k => Stream { water: @water[k], acid: @acid[k] })
 }
 
-// Whether no stalactite was under water or over a stream.
+// The same as `Logbook.hangs_dry_in`, for the cave as it was at this moment.
 spec fn Moment.hangs_dry_in(self, network: Network) -> Bool {
   @logbook.stalactites.size == network.joints.size
     and @snapshot.tubes.size == network.joints.size
@@ -76,6 +76,7 @@ pub spec fn History.leads_to(self, cave: Cave, year: Int) -> Bool {
   every moment in @moments { moment.year() <= year and moment.snapshot.leads_to(cave) }
 }
 
+// Whether every moment has stalactites only in abandoned passages whose roofs are out of the water.
 pub spec fn History.hangs_dry_in(self, network: Network) -> Bool {
   every moment in @moments { moment.hangs_dry_in(network) }
 }

@@ -1,7 +1,7 @@
 // When each passage opened, when the water left it, and what has grown in it since.
 import ./cave { Cave }
 import ./dripstone
-import ./report { passable_width }
+import ./land/shape { passable_width }
 import ./rules/rock { Amount }
 
 // `river` is the river's height in that year.
@@ -23,7 +23,8 @@ pub type Logbook {
       and every k, opening in old @openings { opening is none or identical(@openings[k], opening) }
   }
 
-// Whether no stalactite is under water or over a stream in this cave.
+// Whether every passage that has stalactites runs along the beds, is abandoned, and has its roof
+// out of the water. That still allows a pool over their tips, and a trickle beneath them.
 pub spec fn Logbook.hangs_dry_in(self, cave: Cave) -> Bool {
   @stalactites.size == cave.network.joints.size and every k, longest in @stalactites {
     longest == 0

@@ -14,6 +14,10 @@ const most_motes = 3600
 // Once no water is getting in, the motes die out over this many seconds.
 const draining_seconds: F32 = 2.5
 
+// A joint that runs dry is forgotten as a way at once, unless it's more than this many meters wide.
+// So motes can leave an old passage, but don't wander into dry cracks.
+const widest_forgotten = 0.5
+
 // A mote swims straight from `at` to `goal`, which is beside `junction`. `lane` is its place across
 // the water, from 0 at the bottom to 1 at the top. It has `life` seconds to reach a spring.
 pub data Mote {
@@ -43,7 +47,7 @@ pub fn Motes.new() -> Motes {
 // kept, so that the motes that are already there can get out.
 pub fn Motes.learn_ways(edit self, cave: Cave) {
   for edit ways in @ways {
-    ways.retain(way => cave.channels.joints[way.branch.joint].width > 0.5)
+    ways.retain(way => cave.channels.joints[way.branch.joint].width > widest_forgotten)
   }
 
   for current in cave.flow.currents {

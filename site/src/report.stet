@@ -1,11 +1,8 @@
 // What the page says about the world in words and figures.
 import ./cave { highest_river }
-import ./land/shape { units_per_cubic_meter }
+import ./land/shape { passable_width, units_per_cubic_meter }
 import ./story { Chapter }
 import ./world { World }
-
-// A person can squeeze through a passage that's this wide.
-pub const passable_width = 0.7
 
 // Lengths are in meters, and amounts in cubic meters of rock.
 pub data Report {

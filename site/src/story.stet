@@ -15,6 +15,10 @@ const least_rest = 24
 // This much of one sinkhole's rain makes a stream.
 const least_outflow: F32 = 0.5
 
+// Water seeps out of the cliff's cracks from the start, so it has only broken through once it comes
+// out of a mouth that's this many meters wide.
+const least_mouth = 0.5
+
 // These are counted in steps since a level broke through.
 const breakthrough_steps = 110
 const ripening_steps = 340
@@ -75,7 +79,7 @@ pub fn Story.follow(edit self, cave: Cave, streams: [Stream]) {
 fn comes_out_by(height: F64, cave: Cave, streams: [Stream]) -> Bool {
   var outflow: F32 = 0
   for k, joint in cave.network.joints {
-    if not is_on_cliff(joint.b) or cave.channels.joints[k].width < 0.5 { continue }
+    if not is_on_cliff(joint.b) or cave.channels.joints[k].width < least_mouth { continue }
     if F64(cave.network.junctions[joint.b].y) < height + 4.0 { outflow += streams[k].water }
   }
 

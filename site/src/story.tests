@@ -1,10 +1,14 @@
 import random
 import ./cave { highest_river }
+import ./land/terraces { most_stands }
 import ./playing {
   chapter_of, next_chapter_within, run_for_seconds, run_frame, run_to_chapter, run_to_year,
   sinkhole_places, tap_first_sinkholes, tap_ground,
 }
 import ./world { World }
+
+// The terraces have a place for every level that there can be.
+expect highest_river - F64(most_stands) * least_drop < lowest_river
 
 fn caption(world: World) -> Str { chapter_of(world).caption }
 

@@ -2,15 +2,18 @@
 import shading { Vec2, vec2 }
 import ./cave { Cave }
 import ./land/network { Joint }
-import ./land/shape { Shape }
+import ./land/shape { Shape, passable_width }
 import ./lines { distance_to_line }
 import ./logbook { Logbook, Opening }
-import ./report { passable_width }
 import ./surfaces
 import ./water/chemistry { full_stream }
 
 // The lamp finds a passage whose wall is within this many meters.
 const reach: F32 = 2.5
+
+// It passes over a joint that's narrower than this. That's a little more than draw/tunnels.stet
+// needs, so whatever the notebook describes is drawn open.
+const least_width = 0.25
 
 pub table Kind | title: Str | origin: Str {
   fissure      | "Fissure"  | "A crack that water has begun to open."
@@ -60,7 +63,7 @@ fn kind_of(joint: Joint, form: Shape) -> Kind {
 fn nearest_passage(place: Vec2, cave: Cave) -> Size? {
   var nearest: Size? = none, least_gap = reach
   for k, channel in cave.channels.joints {
-    if channel.width < 0.25 { continue }
+    if channel.width < least_width { continue }
     gap = gap_to(place, cave, k)
     if gap < least_gap { (nearest, least_gap) = (k, gap) }
   }

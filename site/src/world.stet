@@ -4,8 +4,9 @@ import ./cave { Cave, highest_river }
 import ./cavers { Party }
 import ./funnels { Funnel }
 import ./history { History }
+import ./land/network { west_edge }
 import ./land/strata { Strata, bed_count, cliff_x }
-import ./land/terraces { Stands }
+import ./land/terraces { Stands, most_stands }
 import ./logbook { Logbook }
 import ./motes { Motes }
 import ./story { Story }
@@ -37,7 +38,8 @@ pub type World {
   descent: Descent = Descent { goal: highest_river, speed: 0.0 },
 }
   claim @history.leads_to(@cave, @story.years)
-  // No stalactite is under water or over a stream, now or in any moment.
+  // Now and in every moment, stalactites only hang in abandoned passages whose roofs are out of the
+  // water. A pool can still cover their tips.
   claim @logbook.hangs_dry_in(@cave)
   claim @history.hangs_dry_in(@cave.network)
   // Nothing that happens to the world, or that a person does to it, gives any rock back.
@@ -144,7 +146,7 @@ pub fn World.obey(edit self, request: Request) {
 
 // The soil, down to the very bottom of a sinkhole, and the air just above it.
 pub fn is_on_plateau(place: Vec2, strata: Strata) -> Bool {
-  -8 < place.x < cliff_x(place.y)
+  west_edge < place.x < cliff_x(place.y)
     and strata.plane_height(bed_count, place.x) - 1 < place.y < strata.ground_height(place.x) + 14
 }
 
@@ -180,7 +182,7 @@ pub fn World.is_at_rest(self) -> Bool {
 }
 
 pub fn World.stands(self) -> Stands {
-  var stands: Stands = [0; 9]
+  var stands: Stands = [0; most_stands]
   for k, level in @story.levels { stands[k] = F32(level) }
   stands
 }

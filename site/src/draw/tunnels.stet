@@ -11,6 +11,10 @@ import ../world { World }
 import ./hollows { Hollow, margin }
 import ./stage { wobble }
 
+// A joint that's no more than this many meters wide is only drawn as a crack. Every joint starts
+// out narrower, so a tunnel is always the water's work.
+const widest_crack = 0.2
+
 // `from` and `to` are the ends of the tube's center line, and the slot's is `slot_lift` above that.
 // `is_shaft_rounded` is for a shaft that has grown up against shale. `has_stream` is for
 // water that can be seen to run, and is more than a trickle for the passage's size.
@@ -32,7 +36,7 @@ pub data Tunnel {
 pub fn of(world: World) -> List<Tunnel> {
   var tunnels = List<Tunnel>()
   for k, channel in world.cave.channels.joints {
-    if channel.width <= 0.2 { continue }
+    if channel.width <= widest_crack { continue }
     waterline = Waterline.new(world.cave, k, world.streams[k].water)
     var tunnel = Tunnel.new(world.cave.network, k, channel.shape, waterline, world.streams[k])
     water = (F64(tunnel.stream) * F64(full_stream)).to_int_clamped()

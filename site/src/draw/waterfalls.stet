@@ -6,13 +6,20 @@ import ../surfaces { least_stream }
 import ../world { World }
 import ./stage { Stage, water_color, wobble }
 
+// Water needs a joint this many meters wide to be seen falling. In a narrower one, the crack's glow
+// shows it.
+const least_width = 0.3
+
 pub data Waterfall { top: Vec2, foot: Vec2, stream: F32, acidity: F32 }
 
 pub fn of(world: World) -> List<Waterfall> {
   var falls = List<Waterfall>()
   for k, joint in world.cave.network.joints {
     stream = world.streams[k]
-    if stream.water < least_stream * 3 or world.cave.channels.joints[k].width < 0.3 { continue }
+    if stream.water < least_stream * 3 or world.cave.channels.joints[k].width < least_width {
+      continue
+    }
+
     (top, foot) = if is_on_cliff(joint.b) {
       river = F32(world.cave.boundary.river)
       (surface_at(world, joint.b) + vec2(0.8, 0), vec2(cliff_x(river) + 4, river))

@@ -8,6 +8,10 @@ part shape_rounding
 
 pub const units_per_cubic_meter = 8_000_000.0
 
+// A person can squeeze through a joint that's this many meters wide. From then on it counts as a
+// passage, which has an opening date and can grow stalactites.
+pub const passable_width = 0.7
+
 const canyon_width = 0.8
 const deepest_canyon = 3.2
 const widest_shaft = 2.2

@@ -3,8 +3,12 @@
 import shading { noise, smoothstep, vec2 }
 import ../water/table { river_depth }
 
+// There's a stand for each level. The first is at 80 m or less, each is at least 8 m below the one
+// before, and the river stops at 14 m. So the ninth is at 16 m or less, and is the last.
+pub const most_stands = 9
+
 // These are the heights that the river has rested at. A slot that isn't used has 0.
-pub type Stands = [F32; 9]
+pub type Stands = [F32; most_stands]
 
 const bank_slope: F32 = 5
 
