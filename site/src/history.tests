@@ -1,5 +1,6 @@
 import random
-import ./playing { left_alone, meddle, step, survey_at, top_tube }
+import shading { vec2 }
+import ./playing { left_alone, meddle, run_to_chapter, step, survey_at, top_tube }
 import ./report { Report }
 import ./story { Chapter }
 import ./timeline { Timeline }
@@ -79,6 +80,22 @@ test "the first rock's history has its levels, its river's course, and early tot
   then = survey_at(top_tube, world.in_year(20_000))
   expect then.kind == :tube and then.size() == "3.4 m across" and then.dates() == [opened]
   expect then.condition().starts_with("Flooded")
+}
+
+test "the README's first visit goes the same way at any frame rate" {
+  set_time_limit(5m)
+  var world = World.new(3)
+  run_to_chapter(edit world, :finished, :wild, fps: each(4, 7, 30, 60, 144))
+  expect 150.0 < world.time < 200.0
+  expect level_years(world.history) is [10_650, _, _, _]
+
+  past = world.in_year(20_000)
+  expect Report.new(past).passage_length == 400 and Report.new(past).rock_removed == 1958
+  for x in 160..=195 by 5 {
+    (now, then) = (survey_at(vec2(F32(x), 76), world), survey_at(vec2(F32(x), 76), past))
+    expect now.condition() == "Abandoned, so it keeps its shape." and now.stalactites() is not none
+    expect then.condition().starts_with("Flooded") and then.longest_stalactite == 0
+  }
 }
 
 test "after year 200,000 the moments stop growing in number, and a level's is never thinned" {
